@@ -1,0 +1,13 @@
+// A slant is the light in which an incident is told, and each has a dye for its tufts. No story
+// uses two slants that have the same dye.
+
+pub type Dye = white | blue | gold | pink | green | violet
+
+pub table Slant | label: Str    | dye: Dye {
+  chatter       | "small talk"  | :white
+  rescue        | "a rescue"    | :blue
+  theft         | "a theft"     | :gold
+  courtship     | "a courtship" | :pink
+  feud          | "a feud"      | :green
+  haunting      | "a haunting"  | :violet
+}
