@@ -1,0 +1,75 @@
+// A story partway through its haircut. Other files can change one only by `clip` and `undo`.
+import ./footing { Footing, is_settled, nothing_grows_back, settle, stands }
+import ./story { Story }
+
+pub type Trim {
+  pub readonly story: Story,
+  // The incidents that were clipped, in the order that it was done.
+  pub readonly cuts: List<Int>,
+  pub readonly footings: List<Footing>,
+}
+  claim is_settled(@story, @cuts, @footings)
+
+pub fn Trim.new(take story: Story) -> Trim {
+  claim result.cuts.is_empty()
+
+  Trim { footings: settle(story, []), story, cuts: [] }
+}
+
+pub fn Trim.has(self, at: Int) -> Bool { stands(@footings, at) }
+
+// The incidents that still stand, in the story's order.
+pub fn Trim.remaining(self) -> List<Int> {
+  claim every at: Int { result.has(at) == @has(at) }
+
+  var found = List<Int>()
+  for at in 0..@footings.size {
+    invariant every other: Int { found.has(other) == (other < at and @has(other)) }
+
+    if @has(at) { found.push(at) }
+  }
+
+  found
+}
+
+pub fn Trim.cause_of(self, at: Int) -> Int? {
+  if @footings.get(at) is some(:leaning(cause)) { cause } else { none }
+}
+
+// The preview: the incident at `at`, and all that would fall with it.
+pub fn Trim.would_fall(self, at: Int) -> List<Int> {
+  if not @has(at) { return [] }
+  after = settle(@story, @cuts + [at])
+  @remaining().filter(other => not stands(after, other))
+}
+
+// Clipping an incident that's already gone does nothing.
+pub fn Trim.clip(edit self, at: Int) {
+  // What goes is exactly what the preview named, and nothing comes back.
+  claim every other: Int {
+    @has(other) == (old @has(other) and not (old self).would_fall(at).has(other))
+  }
+
+  claim not @has(at)
+  claim identical(@story, old @story)
+  claim @cuts == if old @has(at) { old @cuts + [at] } else { old @cuts }
+
+  if not @has(at) { return }
+  cuts = @cuts + [at]
+  footings = settle(@story, cuts)
+  proof nothing_grows_back(@story, @cuts, @footings, cuts, footings, @story.size())
+  @cuts = cuts
+  @footings = footings
+}
+
+pub fn Trim.undo(edit self) {
+  _ = @cuts.pop()
+  @footings = settle(@story, @cuts)
+}
+
+// The brief's first rule, stated apart from the way that the code keeps it.
+pub proof fn nothing_is_left_unexplained(trim: Trim, at: Int) {
+  require trim.has(at)
+  claim trim.story.incidents[at].is_opening()
+    or any cause in trim.story.incidents[at].causes { cause < at and trim.has(cause) }
+}
