@@ -68,3 +68,8 @@ fn positions(names: [Text], earlier: [Draft]) -> List<Int> {
 pub fn Story.size(self) -> Size { @incidents.size }
 
 pub fn told(slant: Slant, words: Prose) -> Wording { Wording { slant, words } }
+
+// An opening circumstance needs no cause, and means nothing yet.
+pub fn opening(name: Str, gist: Prose, words: Prose) -> Draft {
+  Draft { name, gist, wordings: [told(:chatter, words)] }
+}
