@@ -1,0 +1,34 @@
+body { background: var(--counter) }
+
+.salon {
+  display: grid;
+  grid-template-rows: auto minmax(0, 1fr);
+  gap: 14px;
+  height: 100dvh;
+  min-height: 600px;
+  max-width: 1560px;
+  margin-inline: auto;
+  padding: 14px 24px 20px;
+}
+
+.masthead { display: flex; flex-wrap: wrap; align-items: center; gap: 6px 20px }
+.masthead h1 { margin: 0; font-size: 1.9rem; font-style: italic }
+
+.salon main {
+  display: grid;
+  grid-template-columns: minmax(0, 7fr) minmax(0, 5fr);
+  grid-template-rows: minmax(0, 1fr);
+  gap: 20px;
+}
+
+.stage, .sheet {
+  display: flex;
+  flex-direction: column;
+  overflow: hidden;
+  border: 1px solid var(--edge);
+  border-radius: 18px;
+  background: var(--paper);
+}
+
+.sheet > header { padding: 14px 20px; border-bottom: 1px solid var(--edge) }
+.sheet h2 { margin: 0; font-size: 1.35rem }
