@@ -1,7 +1,9 @@
 @import "stet/look";
 @import "./styles/layout.css";
 @import "./styles/scene.css";
+@import "./styles/coat.css";
 @import "./styles/story.css";
+@import "./styles/tray.css";
 
 @palette { color: #1f6f68; gray: warm }
 
@@ -22,3 +24,14 @@
 .dye-pink { --wool: #f9b4cb; --curl: #cc5480 }
 .dye-green { --wool: #b9de8e; --curl: #5b9330 }
 .dye-violet { --wool: #cdb8f2; --curl: #8261c4 }
+
+.for-touch { display: none }
+
+@media (pointer: coarse) {
+  .for-touch { display: revert-layer }
+  .for-mouse { display: none }
+}
+
+@media (prefers-reduced-motion: reduce) {
+  .salon * { animation: none !important; transition: none !important }
+}

@@ -1,4 +1,5 @@
-import test_tabs { css, open_tab }
+import test_tabs { css, open_tab, wait }
+import ./groomer { clip, effects, line, marked, numbers_in, standing, tuft }
 
 with test_tabs
 
@@ -9,4 +10,92 @@ test "every incident is a tuft and a sentence" {
     "It was the winter of the big frost, when the milk came in slices.",
     "So the Major's prize goose froze to his pond by both feet.",
   ]
+}
+
+test "pointing at a tuft previews its cut, and moving off takes the preview away" {
+  tab = open_tab("/")
+  tab.hover(tuft(1))
+  expect marked(tab) == [1, 2] and numbers_in(tab, ".line-of-story.doomed .puff") == [1, 2]
+  expect effects(tab) == ["Takes 2 with it", "10 will lean on 5", "Turns it into a theft"]
+  tab.hover(css("h1"))
+  expect marked(tab) == [] and standing(tab).size == 20
+}
+
+test "a cut turns the rescue into a theft, in the words, the dyes and the owner's face" {
+  tab = open_tab("/")
+  expect tab.is_visible("Sounds like a rescue")
+  expect numbers_in(tab, ".dye-blue .tuft-number") == [2, 10, 12, 14, 18, 20]
+  clip(tab, [1])
+  expect tab.is_visible("Sounds like a theft") and tab.is_visible("Snip! Down went 1 and 2.")
+  expect effects(tab) == ["10 now leans on 5", "It has turned into a theft"]
+  expect numbers_in(tab, ".dye-gold .tuft-number") == [5, 10, 12, 13, 14, 18, 20]
+  expect tab.texts(css(".shifted .words")) == [
+    "Well, because I knew what that goose would fetch, I went over the Major's wall at midnight with a stocking on my head.",
+  ]
+  expect tab.is_visible("Now you're making it sound as if I stole something.")
+}
+
+test "the preview warns when the punchline would go" {
+  tab = open_tab("/")
+  clip(tab, [18, 17])
+  tab.hover(tuft(16))
+  expect marked(tab) == [16, 20]
+  expect effects(tab) == ["Takes 20 with it", "Loses the punchline", "Turns it into a rescue"]
+}
+
+test "what falls is exactly what was marked" (picks: List<u8>) {
+  tab = open_tab("/")
+  for pick in picks[..min(picks.size, 6)] {
+    before = standing(tab)
+    if before.is_empty() { break }
+    number = before[Int(pick) % before.size]
+    tab.hover(tuft(number))
+    doomed = marked(tab)
+    clip(tab, [number])
+    expect doomed.has(number) and standing(tab) == before.filter(it => not doomed.has(it))
+    expect numbers_in(tab, ".ramble .puff") == standing(tab)
+  }
+}
+
+test "a finger previews with one tap, and cuts with another" {
+  target = each(tuft(1), line(1))
+  tab = open_tab("/")
+  tab.tap(tuft(4))
+  tab.tap(target)
+  expect marked(tab) == [1, 2] and standing(tab).size == 20
+  tab.tap(target)
+  expect standing(tab).size == 18
+}
+
+test "the keyboard previews, clips, goes on to the next line and undoes" {
+  tab = open_tab("/")
+  tab.focus(line(1))
+  expect marked(tab) == [1, 2]
+  tab.press("enter")
+  expect tab.is_focused(line(3)) and marked(tab) == [3] and standing(tab).size == 18
+  tab.press("escape")
+  expect marked(tab) == []
+  tab.press("ctrl+z")
+  expect standing(tab).size == 20
+}
+
+test "a second click that comes at once cuts nothing more" {
+  tab = open_tab("/")
+  tab.click(line(11))
+  tab.click(line(12))
+  expect standing(tab).size == 19
+  wait(1s)
+  tab.click(line(12))
+  expect standing(tab).size == 18
+}
+
+test "Undo takes back one cut, and Start over takes back all" {
+  tab = open_tab("/")
+  expect tab.is_disabled("Undo") and tab.is_disabled("Start over")
+  clip(tab, [1, 5, 7])
+  tab.click("Undo")
+  expect tab.is_visible("Sounds like a courtship") and standing(tab).size == 17
+  expect effects(tab) == []
+  tab.click("Start over")
+  expect tab.is_visible("Sounds like a rescue") and standing(tab).size == 20
 }

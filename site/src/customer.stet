@@ -2,6 +2,7 @@
 import ./prose { Prose }
 import ./slant { Slant }
 import ./story { Draft, Story }
+import ./trim { Trim }
 
 // Every poodle has this many tufts. The last is its tail, which holds the punchline.
 pub const tuft_count = 20
@@ -29,7 +30,14 @@ pub data Customer {
 // Small talk has no moral.
 pub fn Customer.moral(self, slant: Slant) -> Moral? { @morals.first_where(it => it.slant == slant) }
 
-// The stories are constants, so a flaw in one stops the build.
+// What she says while the dog is on the table.
+pub fn Customer.remark(self, trim: Trim, point: Slant) -> Prose {
+  if trim.cuts.is_empty() { return @greeting }
+  if trim.remaining().is_empty() { return "I was going to say something." }
+  @moral(point)?.protest else "Now, where was I? I'm sure this was leading up to something."
+}
+
+// The stories are written in the source, so a flaw in one is a bug, which any test will find.
 pub fn checked_story(drafts: [Draft]) -> Story {
   Story(drafts) catch flaw {
     match flaw {

@@ -2,4 +2,4 @@
 import ./customer { Customer }
 import ./customers/goose
 
-pub const all: List<Customer> = [goose.mrs_pargeter]
+pub fn all() -> List<Customer> { [goose.mrs_pargeter()] }

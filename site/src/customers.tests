@@ -4,7 +4,7 @@ import ./story { Story, Wording }
 import ./tale { point_of, tell }
 import ./trim { Trim }
 
-fn any_customer() -> Customer { all[each(0..all.size)] }
+fn any_customer() -> Customer { all()[each(0..all().size)] }
 
 test "most incidents have several possible causes" {
   incidents = any_customer().story.incidents
@@ -35,7 +35,7 @@ test "no wording is written for a slant that can't reach it" {
 }
 
 test "the goose's rescue becomes a theft, and then a courtship" {
-  var trim = Trim(goose.mrs_pargeter.story)
+  var trim = Trim(goose.mrs_pargeter().story)
   expect point_of(tell(trim)) == Slant.rescue
   trim.clip(0)
   expect point_of(tell(trim)) == Slant.theft

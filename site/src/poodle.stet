@@ -1,23 +1,10 @@
-// The dog, and the tufts that grow on it.
-import ./coat { Spot, spots }
-import ./fluff
-import ./salon
-import ./slant { Dye }
+// The dog under the coat.
+import ./tufts { Tufts }
 
 pub view Poodle() {
   <g class="poodle">
     <BareDog/>
-    for sentence in salon.sentences {
-      <Tuft at={sentence.at} spot={spots[sentence.at]} dye={sentence.wording.slant.dye}/>
-    }
-  </g>
-}
-
-view Tuft(at: Int, spot: Spot, dye: Dye) {
-  <g class="tuft dye-{dye.name}" data-tuft={at + 1} transform="translate({spot.x} {spot.y})">
-    <path class="wool" d={fluff.outline(spot.radius, at)}/>
-    <path class="curls" d={fluff.curls(spot.radius, at)}/>
-    <text class="tuft-number">"{at + 1}"</text>
+    <Tufts/>
   </g>
 }
 

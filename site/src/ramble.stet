@@ -1,18 +1,46 @@
-// The story as it stands, with a line for each tuft.
+// The story as it stands, with a line for each tuft. A line can be clipped just as its tuft can.
 import ./salon
 import ./tale { Sentence }
 
 pub view Ramble() {
-  <ol class="ramble">
+  <ol class="ramble" tabindex="-1">
     for sentence in salon.sentences { <li><Line sentence={sentence}/></li> }
   </ol>
 }
 
 view Line(sentence: Sentence) {
-  <div class="line-of-story dye-{sentence.wording.slant.dye.name}">
-    <span class="puff">"{sentence.at + 1}"</span>
-    <Words sentence={sentence}/>
-  </div>
+  live at = sentence.at
+  live has_new_cause = salon.last_cut?.shifts.any(it => it.at == @at) else false
+
+  // A press gives no focus, or a finger's first tap would both aim and cut.
+  <button
+    id="line-{@at}"
+    class="plain line-of-story dye-{sentence.wording.slant.dye.name}"
+    class.doomed={salon.is_doomed(@at)}
+    class.shifted={@has_new_cause}
+    data-line={@at + 1}
+    on.pointermove={if not event.touch { salon.aim_at(@at) }}
+    on.pointerleave={if not event.touch { salon.look_away() }}
+    on.mousedown={event.prevent_default()}
+    on.focus={salon.aim_at(@at)}
+    on.blur={salon.look_away()}
+    on.click={press(@at, is_by_key: event.click_count == 0)}
+  >
+    <span class="puff">"{@at + 1}"</span>
+    <span>
+      <Words sentence={sentence}/>
+      if @has_new_cause { <small class="new-cause">"new cause"</small> }
+    </span>
+  </button>
+}
+
+// When a key has clipped a line, the focus goes on to the nearest one that's left.
+fn press(at: Int, is_by_key: Bool = false) {
+  salon.press(at)
+  if not is_by_key or salon.trim.has(at) { return }
+  left = salon.trim.remaining()
+  next = left.first_where(other => other > at) else left.last() else return
+  Window.focus("line-{next}")
 }
 
 pub view Words(sentence: Sentence) {

@@ -5,9 +5,10 @@ import ./salon
 
 pub view Scene() {
   live tufts = salon.sentences.size.with_noun("tuft", "tufts")
+  live speech = salon.customer.remark(salon.trim, salon.point)
 
-  <section class="scene customer-{salon.customer.id}" aria-label="The salon">
-    <p class="speech">{salon.customer.greeting}</p>
+  <div class="scene customer-{salon.customer.id}" role="presentation" on.click={salon.look_away()}>
+    <p class="speech">{@speech}</p>
     <svg
       viewBox="0 0 900 600"
       preserveAspectRatio="xMidYMax meet"
@@ -18,7 +19,7 @@ pub view Scene() {
       <Owner/>
       <Poodle/>
     </svg>
-  </section>
+  </div>
 }
 
 // The wall and the floor run on past the picture's edges, to fill a box of any shape.

@@ -76,3 +76,19 @@ pub fn point_of(tale: [Sentence]) -> Slant {
 
   tale.last_where(it => it.wording.slant != :chatter)?.wording.slant else :chatter
 }
+
+// Each incident's slant, or for one that's gone, the slant that it had when it fell.
+pub fn last_slants(trim: Trim) -> List<Slant> {
+  var slants = List.filled(trim.story.size(), Slant.chatter), replay = Trim(trim.story)
+  for cut in trim.cuts {
+    note_slants(edit slants, replay)
+    replay.clip(cut)
+  }
+
+  note_slants(edit slants, replay)
+  slants
+}
+
+fn note_slants(edit slants: List<Slant>, trim: Trim) {
+  for sentence in tell(trim) { slants[sentence.at] = sentence.wording.slant }
+}

@@ -53,3 +53,10 @@ test "a sentence has a linking word just when its incident leans on another" (
     expect has_linking_word(sentence.text()) == (trim.cause_of(sentence.at) is not none)
   }
 }
+
+test "a fallen incident keeps the slant that it had last" {
+  var trim = Trim(cat_story())
+  trim.clip(stuck)
+  trim.clip(ladder)
+  expect last_slants(trim) == [:chatter, :rescue, :chatter, :theft, :chatter, :theft]
+}

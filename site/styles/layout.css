@@ -30,5 +30,14 @@ body { background: var(--counter) }
   background: var(--paper);
 }
 
-.sheet > header { padding: 14px 20px; border-bottom: 1px solid var(--edge) }
-.sheet h2 { margin: 0; font-size: 1.35rem }
+.sheet > header, .sheet > footer {
+  display: flex;
+  flex-wrap: wrap;
+  align-items: center;
+  gap: 6px;
+  padding: 12px 20px;
+}
+
+.sheet > header { justify-content: space-between; border-bottom: 1px solid var(--edge) }
+.sheet > footer { padding-inline: 12px; border-top: 1px solid var(--edge) }
+.sheet h2 { margin: 0; font: 700 1.35rem/1.2 var(--font-heading) }

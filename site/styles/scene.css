@@ -94,13 +94,3 @@
 .tag { fill: #ffd978; stroke: var(--ink) }
 .tongue { fill: #ef7d8b; stroke: var(--ink) }
 .eye-white { fill: #fff; stroke: var(--ink) }
-
-.wool { fill: var(--wool); stroke: var(--ink); transition: fill 0.6s }
-.curls { fill: none; stroke: var(--curl); stroke-width: 2.5; transition: stroke 0.6s }
-
-.tuft-number {
-  fill: var(--ink);
-  font: 700 21px var(--font-sans);
-  text-anchor: middle;
-  dominant-baseline: central;
-}

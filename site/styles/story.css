@@ -4,6 +4,7 @@
 .line-of-story {
   display: flex;
   align-items: start;
+  justify-content: start;
   gap: 12px;
   width: 100%;
   padding: 6px 10px;
@@ -27,3 +28,22 @@
   color: var(--ink);
   font: 700 0.75rem/1 var(--font-sans);
 }
+
+.line-of-story { cursor: pointer }
+.line-of-story.shifted { background: color-mix(in srgb, var(--wool) 24%, transparent) }
+.line-of-story.doomed { background: color-mix(in srgb, var(--snip) 12%, transparent) }
+.line-of-story.doomed .words { text-decoration: line-through 1px var(--snip) }
+.line-of-story.doomed .puff { border-color: #c22b37; background: #c22b37; color: #fff }
+
+.point, .new-cause {
+  margin: 0;
+  border-radius: 99px;
+  background: var(--wool);
+  box-shadow: inset 0 0 0 1px var(--curl);
+  color: var(--ink);
+  font-weight: 600;
+  white-space: nowrap;
+}
+
+.point { padding: 4px 12px; transition: background 0.6s }
+.new-cause { margin-inline-start: 8px; padding: 1px 8px; font-size: 0.72rem }

@@ -1,0 +1,76 @@
+// The panel under the dog, which says what a cut would do, or what the last one did.
+import icons { Icon }
+import ./customer { tail }
+import ./forecast { Forecast }
+import ./ramble { Words }
+import ./salon
+import ./tale { sentence_at }
+
+pub view Tray() {
+  <div class="tray" role="status">
+    if salon.preview is some(preview) {
+      <Preview preview={preview}/>
+    } else if salon.last_cut is some(cut) {
+      <Report cut={cut}/>
+    } else {
+      <Instructions/>
+    }
+  </div>
+}
+
+view Instructions() {
+  <p class="tray-title">"Every tuft is one incident in her story."</p>
+  <p class="muted">
+    <span class="for-mouse">
+      "Point at one to see what would fall with it, and click to clip it. "
+    </span>
+    <span class="for-touch">"Tap one to see what would fall with it, and again to clip it. "</span>
+    "Whatever is left has to find another cause, and takes on that cause's color."
+  </p>
+}
+
+view Preview(preview: Forecast) {
+  sentence = sentence_at(salon.sentences, preview.at) else return
+  dragged = preview.dragged_down()
+
+  <p class="quoted dye-{sentence.wording.slant.dye.name}">
+    <span class="puff">"{preview.at + 1}"</span>
+    <Words sentence={sentence}/>
+  </p>
+  <div class="forecast">
+    <ul class="effects">
+      if dragged.is_empty() {
+        <li>"Falls alone"</li>
+      } else {
+        <li class="loss">"Takes {numbers(dragged)} with it"</li>
+      }
+      if preview.falling.has(tail) { <li class="loss">"Loses the punchline"</li> }
+      for shift in preview.shifts { <li>"{shift.at + 1} will lean on {shift.cause + 1}"</li> }
+      if preview.new_point is some(point) {
+        <li class="turn dye-{point.dye.name}">"Turns it into {point.label}"</li>
+      }
+    </ul>
+    <button class="primary small for-touch" on.click={salon.press(preview.at)}>
+      <Icon name={icons.scissors}/>"Snip"
+    </button>
+  </div>
+}
+
+view Report(cut: Forecast) {
+  <p class="tray-title">"Snip! Down went {numbers(cut.falling)}."</p>
+  <ul class="effects">
+    for shift in cut.shifts { <li>"{shift.at + 1} now leans on {shift.cause + 1}"</li> }
+    if cut.new_point is some(point) {
+      <li class="turn dye-{point.dye.name}">"It has turned into {point.label}"</li>
+    } else {
+      <li>"It's still {salon.point.label}"</li>
+    }
+  </ul>
+}
+
+// The numbers that these tufts wear, as in "2, 5 and 9".
+fn numbers(tufts: [Int]) -> Text {
+  names = tufts.map(at => "{at + 1}")
+  if names.size < 2 { return names.join("") }
+  "{names[..names.size - 1].join(", ")} and {names[names.size - 1]}"
+}

@@ -1,0 +1,29 @@
+.tuft { cursor: pointer; transition: translate 0.7s cubic-bezier(0.5, 0, 0.8, 0.6) }
+.fluff { transition: scale 0.7s }
+.tuft.fallen { pointer-events: none }
+.tuft.fallen .fluff { scale: 0.62 0.36 }
+
+.wool { fill: var(--wool); stroke: var(--ink); transition: fill 0.6s }
+.curls { fill: none; stroke: var(--curl); stroke-width: 2.5; transition: stroke 0.6s }
+
+.tuft-number {
+  fill: var(--ink);
+  font: 700 21px var(--font-sans);
+  text-anchor: middle;
+  dominant-baseline: central;
+}
+
+/* The preview */
+.tuft-mark { fill: none }
+.doomed .tuft-mark { fill: #c22b37 }
+.doomed .tuft-number { fill: #fff }
+.doomed .fluff { animation: tremble 0.16s ease-in-out infinite alternate }
+.cut-line, .scissors { pointer-events: none }
+.cut-line { fill: #c22b3730; stroke: #c22b37; stroke-width: 7 }
+
+.scissor-half { rotate: 22deg; animation: snip 0.45s ease-in-out infinite alternate }
+.blade { fill: #eef2f5; stroke: var(--ink); stroke-width: 2.5 }
+.handle { fill: none; stroke: var(--ink); stroke-width: 5 }
+
+@keyframes tremble { from { rotate: -3deg } to { rotate: 3deg } }
+@keyframes snip { to { rotate: 13deg } }

@@ -1,0 +1,29 @@
+/* Its height is fixed, or the dog would move under the pointer as the words changed. */
+.tray {
+  display: flex;
+  flex: none;
+  flex-direction: column;
+  justify-content: safe center;
+  gap: 8px;
+  height: 8.6rem;
+  padding: 10px 20px;
+  overflow-y: auto;
+}
+
+.tray p { margin: 0 }
+.tray-title { font: 700 1.2rem/1.25 var(--font-heading) }
+.quoted { display: flex; gap: 12px }
+.forecast { display: flex; align-items: end; justify-content: space-between; gap: 8px }
+
+.effects { display: flex; flex-wrap: wrap; gap: 5px; margin: 0; padding: 0; list-style: none }
+
+.effects li {
+  margin: 0;
+  padding: 2px 10px;
+  border: 1px solid var(--edge);
+  border-radius: 14px;
+  font-size: 0.88rem;
+}
+
+.effects .loss { border-color: var(--snip); color: var(--snip); font-weight: 600 }
+.effects .turn { border-color: var(--curl); background: var(--wool); color: var(--ink); font-weight: 600 }
