@@ -1,16 +1,14 @@
 // All that one cut would do. It's shown before the cut as a preview, and after it as a report.
 import ./slant { Slant }
 import ./tale { point_of, tell }
-import ./trim { Trim }
-
-// An incident that survives the cut by leaning on another cause.
-pub data Shift { key at: Int, cause: Int }
+import ./trim { Lean, Trim }
 
 pub data Forecast {
   at: Int,
   // This includes the tuft that's cut.
   falling: List<Int>,
-  shifts: List<Shift>,
+  // The incidents that survive by leaning on another cause.
+  shifts: List<Lean>,
   // The tale's new point, if the cut changes it.
   new_point: Slant?,
 }
@@ -29,11 +27,11 @@ pub fn Forecast.new(trim: Trim, at: Int) -> Forecast {
   }
 }
 
-fn shifts_between(before: Trim, after: Trim) -> List<Shift> {
-  var shifts = List<Shift>()
+fn shifts_between(before: Trim, after: Trim) -> List<Lean> {
+  var shifts = List<Lean>()
   for at in after.remaining() {
     cause = after.cause_of(at) else continue
-    if before.cause_of(at) != cause { shifts.push(Shift { at, cause }) }
+    if before.cause_of(at) != cause { shifts.push(Lean { at, cause }) }
   }
 
   shifts

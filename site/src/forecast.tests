@@ -4,7 +4,7 @@ test "a forecast says what falls, what finds a new cause and how the point chang
   expect Forecast(Trim(cat_story()), storm) == Forecast {
     at: storm,
     falling: [storm, stuck],
-    shifts: [Shift { at: ladder, cause: debt }],
+    shifts: [Lean { at: ladder, cause: debt }],
     new_point: :theft,
   }
 }
@@ -12,6 +12,6 @@ test "a forecast says what falls, what finds a new cause and how the point chang
 test "a cut can leave the point as it was" {
   forecast = Forecast(Trim(cat_story()), ladder)
   expect forecast.dragged_down() == [splinter]
-  expect forecast.shifts == [Shift { at: basket, cause: stuck }]
+  expect forecast.shifts == [Lean { at: basket, cause: stuck }]
   expect forecast.new_point is none
 }

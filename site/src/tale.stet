@@ -74,7 +74,11 @@ pub fn point_of(tale: [Sentence]) -> Slant {
     }
   }
 
-  tale.last_where(it => it.wording.slant != :chatter)?.wording.slant else :chatter
+  climax_of(tale)?.wording.slant else :chatter
+}
+
+pub fn climax_of(tale: [Sentence]) -> Sentence? {
+  tale.last_where(it => it.wording.slant != :chatter)
 }
 
 // Each incident's slant, or for one that's gone, the slant that it had when it fell.

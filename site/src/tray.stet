@@ -25,7 +25,7 @@ view Instructions() {
       "Point at one to see what would fall with it, and click to clip it. "
     </span>
     <span class="for-touch">"Tap one to see what would fall with it, and again to clip it. "</span>
-    "Whatever is left has to find another cause, and takes on that cause's color."
+    "Later incidents find another cause or fall away. Follow the arrows to see what the ending hangs on."
   </p>
 }
 

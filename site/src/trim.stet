@@ -10,6 +10,9 @@ pub type Trim {
 }
   claim is_settled(@story, @cuts, @footings)
 
+// An incident, and the cause that holds it up.
+pub data Lean { key at: Int, cause: Int }
+
 pub fn Trim.new(take story: Story) -> Trim {
   claim result.cuts.is_empty()
 
@@ -34,6 +37,19 @@ pub fn Trim.remaining(self) -> List<Int> {
 
 pub fn Trim.cause_of(self, at: Int) -> Int? {
   if @footings.get(at) is some(:leaning(cause)) { cause } else { none }
+}
+
+// The chain of causes behind an incident, from there back to an opening circumstance.
+pub fn Trim.chain_behind(self, last: Int) -> List<Lean> {
+  claim every lean in result { @cause_of(lean.at) == lean.cause }
+
+  var chain = List<Lean>(), at = last
+  while @cause_of(at) is some(cause) {
+    chain.push(Lean { at, cause })
+    at = cause
+  }
+
+  chain
 }
 
 // The preview: the incident at `at`, and all that would fall with it.

@@ -4,15 +4,18 @@ import ./fluff
 import ./salon
 import ./slant { Dye }
 import ./tale { last_slants }
+import ./threads { Threads }
 
 pub view Tufts() {
   live slants = last_slants(salon.trim)
 
   for at, slant in @slants key at { <Tuft at={at} spot={spots[at]} dye={slant.dye}/> }
-  if salon.preview is some(preview) {
-    for at in preview.falling { <CutLine at={at} spot={spots[at]}/> }
-    <Scissors spot={spots[preview.at]}/>
+  for at in salon.preview?.falling else [] { <CutLine at={at} spot={spots[at]}/> }
+  <Threads/>
+  for at in salon.trim.remaining() {
+    <Number at={at} spot={spots[at]} dye={@slants[at].dye}/>
   }
+  if salon.preview is some(preview) { <Scissors spot={spots[preview.at]}/> }
 }
 
 view Tuft(at: Int, spot: Spot, dye: Dye) {
@@ -38,10 +41,17 @@ view Tuft(at: Int, spot: Spot, dye: Dye) {
       <path class="wool" d={fluff.outline(spot.radius, at)}/>
       <path class="curls" d={fluff.curls(spot.radius, at)}/>
     </g>
-    if not @has_fallen {
-      <circle class="tuft-mark" r="19"/>
-      <text class="tuft-number">"{at + 1}"</text>
-    }
+  </g>
+}
+
+view Number(at: Int, spot: Spot, dye: Dye) {
+  <g
+    class="tuft-label dye-{dye.name}"
+    class.doomed={salon.is_doomed(at)}
+    transform="translate({spot.x} {spot.y})"
+  >
+    <circle class="tuft-mark" r="17"/>
+    <text class="tuft-number">"{at + 1}"</text>
   </g>
 }
 
@@ -54,6 +64,7 @@ fn on_floor(at: Int, spot: Spot) -> Spot {
 view CutLine(at: Int, spot: Spot) {
   <path
     class="cut-line"
+    data-tuft={at + 1}
     transform="translate({spot.x} {spot.y})"
     d={fluff.outline(spot.radius, at)}
   />

@@ -8,18 +8,18 @@
 
 .tuft-number {
   fill: var(--ink);
-  font: 700 21px var(--font-sans);
+  font: 700 20px var(--font-sans);
   text-anchor: middle;
   dominant-baseline: central;
 }
 
 /* The preview */
-.tuft-mark { fill: none }
-.doomed .tuft-mark { fill: #c22b37 }
+.tuft-mark { fill: var(--wool); transition: fill 0.6s }
+.doomed .tuft-mark { fill: #c22b37; transition: none }
 .doomed .tuft-number { fill: #fff }
 .doomed .fluff { animation: tremble 0.16s ease-in-out infinite alternate }
-.cut-line, .scissors { pointer-events: none }
-.cut-line { fill: #c22b3730; stroke: #c22b37; stroke-width: 7 }
+.tuft-label, .cut-line, .scissors { pointer-events: none }
+.cut-line { fill: none; stroke: #c22b37; stroke-width: 7 }
 
 .scissor-half { rotate: 22deg; animation: snip 0.45s ease-in-out infinite alternate }
 .blade { fill: #eef2f5; stroke: var(--ink); stroke-width: 2.5 }
@@ -27,3 +27,14 @@
 
 @keyframes tremble { from { rotate: -3deg } to { rotate: 3deg } }
 @keyframes snip { to { rotate: 13deg } }
+
+/* The arrows */
+.thread { fill: none; pointer-events: none; animation: appear 0.5s }
+.thread-halo { stroke: #ffffffc0; stroke-width: 8 }
+.thread-line { stroke: var(--ink); stroke-width: 3.5 }
+.chain { transition: opacity 0.2s }
+.chain.faint { opacity: 0.2 }
+.shifts .thread-line { stroke: #0b6b62; stroke-width: 4.5; stroke-dasharray: 7 8; animation: march 0.6s linear infinite }
+
+@keyframes appear { from { opacity: 0 } }
+@keyframes march { to { stroke-dashoffset: -15 } }

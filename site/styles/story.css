@@ -32,7 +32,7 @@
 .line-of-story { cursor: pointer }
 .line-of-story.shifted { background: color-mix(in srgb, var(--wool) 24%, transparent) }
 .line-of-story.doomed { background: color-mix(in srgb, var(--snip) 12%, transparent) }
-.line-of-story.doomed .words { text-decoration: line-through 1px var(--snip) }
+.line-of-story.doomed :is(.words, .lead) { color: var(--snip) }
 .line-of-story.doomed .puff { border-color: #c22b37; background: #c22b37; color: #fff }
 
 .point, .new-cause {
