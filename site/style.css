@@ -4,6 +4,7 @@
 @import "./styles/coat.css";
 @import "./styles/story.css";
 @import "./styles/tray.css";
+@import "./styles/finale.css";
 
 @palette { color: #1f6f68; gray: warm }
 

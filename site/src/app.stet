@@ -1,6 +1,6 @@
-import icons { Icon }
 import widgets/shortcuts { Command }
-import ./ramble { Ramble }
+import ./worksheet { Worksheet }
+import ./finale { Finale }
 import ./salon
 import ./scene { Scene }
 import ./tray { Tray }
@@ -27,7 +27,9 @@ view Page() {
         <Scene/>
         <Tray/>
       </div>
-      <section class="sheet" aria-label="The story"><Worksheet/></section>
+      <section class="sheet" aria-label="The story">
+        if salon.verdict is some(verdict) { <Finale verdict={verdict}/> } else { <Worksheet/> }
+      </section>
     </main>
   </div>
 }
@@ -37,22 +39,4 @@ fn run(shortcut: Shortcut) {
     :undo => salon.undo()
     :look_away => salon.look_away()
   }
-}
-
-view Worksheet() {
-  live is_untouched = salon.trim.cuts.is_empty()
-
-  <header>
-    <h2>{salon.customer.title}</h2>
-    <p class="point dye-{salon.point.dye.name}">"Sounds like {salon.point.label}"</p>
-  </header>
-  <Ramble/>
-  <footer>
-    <button class="ghost" disabled={@is_untouched} on.click={salon.undo()}>
-      <Icon name={icons.undo_2}/>"Undo"
-    </button>
-    <button class="ghost" disabled={@is_untouched} on.click={salon.start_over()}>
-      <Icon name={icons.rotate_ccw}/>"Start over"
-    </button>
-  </footer>
 }

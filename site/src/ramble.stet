@@ -5,6 +5,9 @@ import ./tale { Sentence }
 pub view Ramble() {
   <ol class="ramble" tabindex="-1">
     for sentence in salon.sentences { <li><Line sentence={sentence}/></li> }
+    if salon.sentences.is_empty() {
+      <li class="empty">"Not a word is left. You could undo, or show her."</li>
+    }
   </ol>
 }
 

@@ -3,11 +3,18 @@ import ./customers
 import ./forecast { Forecast }
 import ./tale { point_of, tell }
 import ./trim { Trim }
+import ./verdict { Verdict, is_short }
+import ./haircut { haircut_of }
 
 pub live customer = customers.all()[0]
 pub var trim = Trim(customers.all()[0].story)
 pub live sentences = tell(@trim)
 pub live point = point_of(@sentences)
+pub live tale_text = @sentences.map(it => it.text()).join(" ")
+pub live haircut = haircut_of(@trim.remaining())
+
+pub var is_finished = false
+pub live verdict = if @is_finished { some(Verdict(@customer, @trim)) } else { none }
 
 // The tuft that the scissors are open around.
 var aim: Int? = none
@@ -17,7 +24,7 @@ pub var last_cut: Forecast? = none
 pub fn is_doomed(at: Int) -> Bool { @preview?.falling.has(at) else false }
 
 pub fn aim_at(at: Int) {
-  if @trim.has(at) { @aim = at }
+  if @trim.has(at) and not @is_finished { @aim = at }
 }
 
 pub fn look_away() { @aim = none }
@@ -44,15 +51,21 @@ action reopen_scissors() {
 
 pub fn undo() {
   @trim.undo()
-  forget_last_cut()
+  keep_clipping()
 }
 
 pub fn start_over() {
   @trim = Trim(@customer.story)
-  forget_last_cut()
+  keep_clipping()
 }
 
-fn forget_last_cut() {
+pub fn finish() {
+  @is_finished = is_short(@trim)
+  look_away()
+}
+
+pub fn keep_clipping() {
+  @is_finished = false
   @last_cut = none
   look_away()
 }

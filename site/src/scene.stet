@@ -5,9 +5,18 @@ import ./salon
 
 pub view Scene() {
   live tufts = salon.sentences.size.with_noun("tuft", "tufts")
-  live speech = salon.customer.remark(salon.trim, salon.point)
+  live speech: Text = if salon.is_finished {
+    salon.haircut.remark
+  } else {
+    salon.customer.remark(salon.trim, salon.point)
+  }
 
-  <div class="scene customer-{salon.customer.id}" role="presentation" on.click={salon.look_away()}>
+  <div
+    class="scene customer-{salon.customer.id}"
+    class.finished={salon.is_finished}
+    role="presentation"
+    on.click={salon.look_away()}
+  >
     <p class="speech">{@speech}</p>
     <svg
       viewBox="0 0 900 600"

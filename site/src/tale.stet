@@ -53,10 +53,12 @@ pub fn slant_at(tale: [Sentence], at: Int) -> Slant? { sentence_at(tale, at)?.wo
 pub fn Sentence.lead(self) -> Text {
   match @link {
     :unlinked => ""
-    :so => if @at % 3 == 2 { "And so " } else { "So " }
+    :so => "{so_phrases[@at % so_phrases.size]} "
     :because(_, gist) => "{because_phrases[@at % because_phrases.size]} {gist}, "
   }
 }
+
+const so_phrases: List<Text> = ["So", "So", "So naturally", "And so", "So", "So", "So of course"]
 
 const because_phrases: List<Text> = [
   "Because", "And because", "Because", "Now, because", "Well, because",

@@ -22,7 +22,7 @@ test "so follows its cause directly, and because recalls it" {
 }
 
 test "because becomes so when the sentences between are clipped" {
-  expect cat_tale([debt, splinter]).map(it => it.lead()) == ["", "So ", "So ", "And so "]
+  expect cat_tale([debt, splinter]).map(it => it.lead()) == ["", "So ", "And so ", "So "]
 }
 
 test "a new cause turns a rescue into a theft" {
@@ -31,8 +31,8 @@ test "a new cause turns a rescue into a theft" {
   expect cat_tale([stuck, splinter]).map(it => it.text()) == [
     "there was a storm.",
     "I owed money.",
-    "So I crept up a ladder.",
-    "And so I bagged the cat.",
+    "And so I crept up a ladder.",
+    "So I bagged the cat.",
   ]
 }
 

@@ -8,7 +8,10 @@ import ./tale { sentence_at }
 
 pub view Tray() {
   <div class="tray" role="status">
-    if salon.preview is some(preview) {
+    if salon.is_finished {
+      <p class="muted">"{salon.customer.dog} is wearing"</p>
+      <p class="tray-title haircut">{salon.haircut.title}</p>
+    } else if salon.preview is some(preview) {
       <Preview preview={preview}/>
     } else if salon.last_cut is some(cut) {
       <Report cut={cut}/>

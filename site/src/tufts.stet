@@ -2,7 +2,7 @@
 import ./coat { Spot, spots }
 import ./fluff
 import ./salon
-import ./slant { Dye }
+import ./slant { Dye, Slant }
 import ./tale { last_slants }
 import ./threads { Threads }
 
@@ -10,10 +10,14 @@ pub view Tufts() {
   live slants = last_slants(salon.trim)
 
   for at, slant in @slants key at { <Tuft at={at} spot={spots[at]} dye={slant.dye}/> }
+  if not salon.is_finished { <Markings slants={@slants}/> }
+}
+
+view Markings(slants: [Slant]) {
   for at in salon.preview?.falling else [] { <CutLine at={at} spot={spots[at]}/> }
   <Threads/>
   for at in salon.trim.remaining() {
-    <Number at={at} spot={spots[at]} dye={@slants[at].dye}/>
+    <Number at={at} spot={spots[at]} dye={slants[at].dye}/>
   }
   if salon.preview is some(preview) { <Scissors spot={spots[preview.at]}/> }
 }
@@ -57,7 +61,7 @@ view Number(at: Int, spot: Spot, dye: Dye) {
 
 // Clippings land roughly under where they grew.
 fn on_floor(at: Int, spot: Spot) -> Spot {
-  Spot { ..spot, x: spot.x + F64(at * 37 % 90 - 45), y: 548.0 + F64(at) * 1.6 }
+  Spot { ..spot, x: F64(270 + at * 30), y: F64(550 + at * 13 % 32) }
 }
 
 // The preview is drawn over the whole coat, since a tuft may be half hidden by its neighbors.

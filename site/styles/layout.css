@@ -41,3 +41,4 @@ body { background: var(--counter) }
 .sheet > header { justify-content: space-between; border-bottom: 1px solid var(--edge) }
 .sheet > footer { padding-inline: 12px; border-top: 1px solid var(--edge) }
 .sheet h2 { margin: 0; font: 700 1.35rem/1.2 var(--font-heading) }
+.finish { margin-inline-start: auto }

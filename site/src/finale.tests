@@ -1,0 +1,53 @@
+import test_tabs { css, open_tab, role }
+import ./groomer { clip, marked }
+
+with test_tabs
+
+test "the owner is shown only a tale of eight tufts or fewer" {
+  tab = open_tab("/")
+  expect tab.is_disabled("Lose 12 more to finish")
+  clip(tab, [1, 4, 6, 7, 9, 11, 13, 15, 19])
+  expect tab.is_disabled("Lose 1 more to finish")
+  clip(tab, [17])
+  tab.click("Show the owner")
+  expect tab.is_focused(role(:heading, "The Pargeter Job"))
+}
+
+test "the finished tale comes with an opinion and a name for the cut" {
+  tab = open_tab("/")
+  clip(tab, [1, 4, 6, 7, 9, 11, 13, 15, 16, 19])
+  tab.click("Show the owner")
+  expect tab.texts(css(".tale")) == [
+    "I owed the butcher forty pounds, and he had begun to mention it in church. "
+      + "So I ran short of money, and looked up the price of a goose like the Major's. "
+      + "So naturally I went over the Major's wall at midnight with a stocking on my head. "
+      + "So I put the goose under my coat and tried to look stout. "
+      + "So of course I hid the goose in my bath and dyed her brown. "
+      + "And so the Gazette ran THIEF STRIKES AT MAJOR'S, with quite a flattering sketch. "
+      + "So I'm up before the magistrate on Saturday, and the dog is my character witness.",
+  ]
+  expect tab.has_text(css(".opinion"), "Apparently I'm a thief.")
+    and tab.is_visible("It was a theft")
+  expect tab.is_visible("The Footstool") and tab.has_text(css(".speech"), "He looks upholstered.")
+}
+
+test "a finished dog can't be clipped until it's back on the worksheet" {
+  tab = open_tab("/")
+  clip(tab, [1, 3, 4, 7, 8])
+  tab.click("Show the owner")
+  clip(tab, [6])
+  expect tab.is_visible("Local Conditions") and marked(tab) == []
+  tab.click("Keep clipping")
+  clip(tab, [6])
+  expect tab.is_visible("Not a word is left. You could undo, or show her.")
+  tab.click("Show the owner")
+  expect tab.is_visible("A Minute's Silence") and tab.is_visible("The Boiled Chicken")
+}
+
+test "undoing from the finish goes back to the worksheet" {
+  tab = open_tab("/")
+  clip(tab, [1, 3, 4, 6])
+  tab.click("Show the owner")
+  tab.press("ctrl+z")
+  expect tab.is_visible("Sounds like a courtship") and tab.count(css(".finale")) == 0
+}

@@ -1,0 +1,32 @@
+// The sheet beside the dog while it's being clipped.
+import icons { Icon }
+import ./ramble { Ramble }
+import ./salon
+import ./verdict { short_tale }
+
+pub view Worksheet() {
+  live is_untouched = salon.trim.cuts.is_empty()
+  live excess = salon.sentences.size - short_tale
+
+  <header>
+    <h2>{salon.customer.title}</h2>
+    <p class="point dye-{salon.point.dye.name}">"Sounds like {salon.point.label}"</p>
+  </header>
+  <Ramble/>
+  <footer>
+    <button class="ghost" disabled={@is_untouched} on.click={salon.undo()}>
+      <Icon name={icons.undo_2}/>"Undo"
+    </button>
+    <button class="ghost" disabled={@is_untouched} on.click={salon.start_over()}>
+      <Icon name={icons.rotate_ccw}/>"Start over"
+    </button>
+    <button id="finish" class="primary finish" disabled={@excess > 0} on.click={finish()}>
+      if @excess > 0 { "Lose {@excess} more to finish" } else { "Show the owner" }
+    </button>
+  </footer>
+}
+
+fn finish() {
+  salon.finish()
+  Window.focus("tale-title")
+}
