@@ -1,4 +1,5 @@
 import widgets/shortcuts { Command }
+import widgets/tabs
 import ./worksheet { Worksheet }
 import ./finale { Finale }
 import ./salon
@@ -21,17 +22,32 @@ view Page() {
   >
     <header class="masthead">
       <h1>"Clip the Shaggy Dog"</h1>
+      <Appointments/>
     </header>
     <main>
-      <div class="stage">
-        <Scene/>
-        <Tray/>
-      </div>
-      <section class="sheet" aria-label="The story">
-        if salon.verdict is some(verdict) { <Finale verdict={verdict}/> } else { <Worksheet/> }
-      </section>
+      <tabs.Panel id="appointments" class="workbench" key={salon.on_table}>
+        <div class="stage">
+          <Scene/>
+          <Tray/>
+        </div>
+        <section class="sheet" aria-label="The story">
+          if salon.verdict is some(verdict) { <Finale verdict={verdict}/> } else { <Worksheet/> }
+        </section>
+      </tabs.Panel>
     </main>
   </div>
+}
+
+view Appointments() {
+  <tabs.Tabs
+    id="appointments"
+    aria-label="Customers"
+    items={List.filled_by(salon.appointments.size, at => at)}
+    selected={salon.on_table}
+    on.select={salon.call_in(value)}
+  >
+    view label(at) { {salon.appointments[at].owner} }
+  </tabs.Tabs>
 }
 
 fn run(shortcut: Shortcut) {

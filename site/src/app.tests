@@ -99,3 +99,14 @@ test "Undo takes back one cut, and Start over takes back all" {
   tab.click("Start over")
   expect tab.is_visible("Sounds like a rescue") and standing(tab).size == 20
 }
+
+test "each dog keeps its own haircut while another is on the table" {
+  tab = open_tab("/")
+  clip(tab, [1])
+  tab.click("Miss Adeyemi")
+  expect tab.is_visible("Sounds like an accident") and standing(tab).size == 20
+  expect tab.is_disabled("Undo") and effects(tab) == []
+  clip(tab, [19])
+  tab.click("Mrs. Pargeter")
+  expect tab.is_visible("Sounds like a theft") and standing(tab).size == 18
+}

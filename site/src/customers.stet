@@ -1,5 +1,6 @@
 // The day's appointments, in order.
 import ./customer { Customer }
 import ./customers/goose
+import ./customers/marrow
 
-pub fn all() -> List<Customer> { [goose.mrs_pargeter()] }
+pub fn all() -> List<Customer> { [goose.mrs_pargeter(), marrow.miss_adeyemi()] }

@@ -1,4 +1,5 @@
 // The customer, who stands beside the table and doesn't stop talking.
+import ./salon
 
 pub view Owner() {
   <g class="owner">
@@ -46,8 +47,22 @@ view Face() {
 }
 
 view Hat() {
+  match salon.customer.id {
+    "marrow" => <SunHat/>
+    else => <FeatheredHat/>
+  }
+}
+
+view FeatheredHat() {
   <path class="feather" d="M 92 130 C 50 120 34 84 40 56 C 76 66 100 96 92 130 Z"/>
   <path class="hat" d="M 76 150 C 72 92 156 88 158 146 Z"/>
   <path class="hatband" d="M 78 138 Q 116 128 156 134"/>
   <path class="hat" d="M 50 160 Q 112 128 184 152 Q 116 158 50 160 Z"/>
+}
+
+view SunHat() {
+  <ellipse class="hat" cx="116" cy="146" rx="88" ry="15"/>
+  <path class="hat" d="M 78 142 C 74 88 158 88 154 142 Q 116 150 78 142 Z"/>
+  <path class="hatband" d="M 80 135 Q 116 143 152 135"/>
+  for x in [84, 102, 120] { <circle class="feather" cx={x} cy="132" r="10"/> }
 }

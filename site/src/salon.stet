@@ -6,8 +6,13 @@ import ./trim { Trim }
 import ./verdict { Verdict, is_short }
 import ./haircut { haircut_of }
 
-pub live customer = customers.all()[0]
-pub var trim = Trim(customers.all()[0].story)
+pub live appointments = customers.all()
+pub var on_table = 0
+pub live customer = @appointments[@on_table]
+
+// Each dog keeps its haircut while another is on the table.
+var trims = @appointments.map(it => Trim(it.story))
+pub live trim = @trims[@on_table]
 pub live sentences = tell(@trim)
 pub live point = point_of(@sentences)
 pub live tale_text = @sentences.map(it => it.text()).join(" ")
@@ -36,7 +41,7 @@ pub fn press(at: Int) {
     aim_at(at)
   } else if not reopen_scissors.running {
     @last_cut = @preview
-    @trim.clip(at)
+    @trims[@on_table].clip(at)
     look_away()
     reopen_scissors()
   }
@@ -50,12 +55,18 @@ action reopen_scissors() {
 }
 
 pub fn undo() {
-  @trim.undo()
+  @trims[@on_table].undo()
   keep_clipping()
 }
 
 pub fn start_over() {
-  @trim = Trim(@customer.story)
+  @trims[@on_table] = Trim(@customer.story)
+  keep_clipping()
+}
+
+pub fn call_in(appointment: Int) {
+  if appointment == @on_table { return }
+  @on_table = appointment
   keep_clipping()
 }
 

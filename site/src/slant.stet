@@ -3,11 +3,17 @@
 
 pub type Dye = white | blue | gold | pink | green | violet
 
-pub table Slant | label: Str    | dye: Dye {
-  chatter       | "small talk"  | :white
-  rescue        | "a rescue"    | :blue
-  theft         | "a theft"     | :gold
-  courtship     | "a courtship" | :pink
-  feud          | "a feud"      | :green
-  haunting      | "a haunting"  | :violet
+pub table Slant | label: Str      | dye: Dye {
+  chatter       | "small talk"    | :white
+  rescue        | "a rescue"      | :blue
+  theft         | "a theft"       | :gold
+  courtship     | "a courtship"   | :pink
+  feud          | "a feud"        | :green
+  haunting      | "a haunting"    | :violet
+
+  accident      | "an accident"   | :blue
+  attack        | "an attack"     | :green
+  swindle       | "a swindle"     | :gold
+  miracle       | "a miracle"     | :violet
+  experiment    | "an experiment" | :pink
 }

@@ -11,11 +11,14 @@ body { background: var(--counter) }
   padding: 14px 24px 20px;
 }
 
-.masthead { display: flex; flex-wrap: wrap; align-items: center; gap: 6px 20px }
+.masthead { display: flex; flex-wrap: wrap; align-items: center; justify-content: space-between; gap: 6px 20px }
 .masthead h1 { margin: 0; font-size: 1.9rem; font-style: italic }
 
-.salon main {
+.workbench {
   display: grid;
+  height: 100%;
+  margin: 0;
+  padding: 0;
   grid-template-columns: minmax(0, 7fr) minmax(0, 5fr);
   grid-template-rows: minmax(0, 1fr);
   gap: 20px;

@@ -32,6 +32,17 @@
   --face: #f7d6bd;
 }
 
+.customer-marrow {
+  --wall: #fbeccb;
+  --stripe: #f7e3b8;
+  --wainscot: #e6c58c;
+  --dress: #3f7d4e;
+  --hat: #e9c46a;
+  --trimming: #d9534a;
+  --hair: #4a4048;
+  --face: #a9704c;
+}
+
 .speech {
   position: relative;
   align-self: start;
