@@ -49,6 +49,7 @@ view Face() {
 view Hat() {
   match salon.customer.id {
     "marrow" => <SunHat/>
+    "ferry" => <SailorHat/>
     else => <FeatheredHat/>
   }
 }
@@ -65,4 +66,10 @@ view SunHat() {
   <path class="hat" d="M 78 142 C 74 88 158 88 154 142 Q 116 150 78 142 Z"/>
   <path class="hatband" d="M 80 135 Q 116 143 152 135"/>
   for x in [84, 102, 120] { <circle class="feather" cx={x} cy="132" r="10"/> }
+}
+
+view SailorHat() {
+  <circle class="feather" cx="108" cy="106" r="12"/>
+  <path class="hat" d="M 76 156 L 74 142 C 30 124 90 110 116 112 C 150 110 200 122 158 140 L 158 152 Z"/>
+  <path class="hatband" d="M 77 150 Q 116 140 157 146"/>
 }

@@ -16,4 +16,10 @@ pub table Slant | label: Str      | dye: Dye {
   swindle       | "a swindle"     | :gold
   miracle       | "a miracle"     | :violet
   experiment    | "an experiment" | :pink
+
+  holiday | "a holiday" | :blue
+  escape | "an escape" | :pink
+  smuggling | "a racket" | :gold
+  espionage | "a spy story" | :violet
+  mutiny | "a mutiny" | :green
 }

@@ -43,6 +43,17 @@
   --face: #a9704c;
 }
 
+.customer-ferry {
+  --wall: #f9dfdb;
+  --stripe: #f5d3ce;
+  --wainscot: #dfaea9;
+  --dress: #2d4a7a;
+  --hat: #fffaf0;
+  --trimming: #d9534a;
+  --hair: #d9823f;
+  --face: #f3cdb0;
+}
+
 .speech {
   position: relative;
   align-self: start;
