@@ -5,6 +5,7 @@
 @import "./styles/story.css";
 @import "./styles/tray.css";
 @import "./styles/finale.css";
+@import "./styles/shelf.css";
 
 @palette { color: #1f6f68; gray: warm }
 

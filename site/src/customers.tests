@@ -3,6 +3,7 @@ import ./slant { Slant }
 import ./story { Story, Wording }
 import ./tale { point_of, tell }
 import ./trim { Trim }
+import ./verdict { Verdict }
 
 fn any_customer() -> Customer { all()[each(0..all().size)] }
 
@@ -32,6 +33,38 @@ fn possible_wordings(story: Story, at: Int) -> List<Wording> {
 test "no wording is written for a slant that can't reach it" {
   story = any_customer().story
   for at, incident in story.incidents { expect possible_wordings(story, at) == incident.wordings }
+}
+
+expect Set.of(all().flat_map(it => it.morals.map(moral => moral.slant))).size == 15
+
+// A way to win each rosette. Tufts are numbered from 1.
+table winning_cuts(slant: Slant) -> List<Int> {
+  :chatter    => []
+  :rescue     => [3, 4, 6, 10, 12, 15]
+  :theft      => [3, 4, 6, 10, 14, 15, 16]
+  :courtship  => [2, 3, 4, 6]
+  :feud       => [1, 3, 4, 8, 10, 16]
+  :haunting   => [1, 3, 4, 9, 10, 12]
+  :accident   => [2, 4, 6, 9, 11, 15, 18]
+  :attack     => [1, 2, 7, 8, 9, 15, 18]
+  :swindle    => [1, 2, 4, 8, 10]
+  :miracle    => [1, 2, 4, 7, 10, 12]
+  :experiment => [2, 4, 6, 10]
+  :holiday    => [3, 4, 5, 6, 7, 9, 11, 15, 19]
+  :escape     => [1, 4, 8, 9, 10]
+  :smuggling  => [1, 3, 4, 9, 10]
+  :espionage  => [1, 3, 6, 10, 12]
+  :mutiny     => [1, 3, 4, 8, 10, 12]
+}
+
+test "every rosette can be won" {
+  customer = any_customer()
+  for moral in customer.morals {
+    var trim = Trim(customer.story)
+    for number in winning_cuts(moral.slant) { trim.clip(number - 1) }
+    verdict = Verdict(customer, trim)
+    expect verdict.point == moral.slant and verdict.wins_rosette
+  }
 }
 
 test "the goose's rescue becomes a theft, and then a courtship" {

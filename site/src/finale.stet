@@ -1,6 +1,7 @@
 // The sheet beside the dog once it's finished: the short tale, and the owner's opinion of it.
 import icons { Icon }
 import ./salon
+import ./shelf { Shelf }
 import ./verdict { Verdict }
 
 pub view Finale(verdict: Verdict) {
@@ -14,6 +15,7 @@ pub view Finale(verdict: Verdict) {
       <blockquote>"“{verdict.opinion.join(" ")}”"</blockquote>
     </figure>
   </article>
+  <Shelf/>
   <footer>
     <button class="ghost" on.click={keep_clipping()}>
       <Icon name={icons.scissors}/>"Keep clipping"

@@ -70,6 +70,9 @@ view SunHat() {
 
 view SailorHat() {
   <circle class="feather" cx="108" cy="106" r="12"/>
-  <path class="hat" d="M 76 156 L 74 142 C 30 124 90 110 116 112 C 150 110 200 122 158 140 L 158 152 Z"/>
+  <path
+    class="hat"
+    d="M 76 156 L 74 142 C 30 124 90 110 116 112 C 150 110 200 122 158 140 L 158 152 Z"
+  />
   <path class="hatband" d="M 77 150 Q 116 140 157 146"/>
 }

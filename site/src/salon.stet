@@ -1,10 +1,11 @@
 // The page's state: whose dog is on the table, and how far the haircut has got.
 import ./customers
 import ./forecast { Forecast }
+import ./haircut { haircut_of }
+import ./prizes
 import ./tale { point_of, tell }
 import ./trim { Trim }
 import ./verdict { Verdict, is_short }
-import ./haircut { haircut_of }
 
 pub live appointments = customers.all()
 pub var on_table = 0
@@ -73,6 +74,7 @@ pub fn call_in(appointment: Int) {
 pub fn finish() {
   @is_finished = is_short(@trim)
   look_away()
+  if @verdict is some(earned) and earned.wins_rosette { prizes.award(earned.point) }
 }
 
 pub fn keep_clipping() {

@@ -2,6 +2,7 @@
 import ./owner { Owner }
 import ./poodle { Poodle }
 import ./salon
+import ./shelf { Rosette }
 
 pub view Scene() {
   live tufts = salon.sentences.size.with_noun("tuft", "tufts")
@@ -27,6 +28,11 @@ pub view Scene() {
       <Room/>
       <Owner/>
       <Poodle/>
+      if salon.verdict is some(verdict) and verdict.wins_rosette {
+        <g class="prize won dye-{verdict.point.dye.name}" transform="translate(620 80) scale(2.1)">
+          <Rosette/>
+        </g>
+      }
     </svg>
   </div>
 }

@@ -17,9 +17,9 @@ pub table Slant | label: Str      | dye: Dye {
   miracle       | "a miracle"     | :violet
   experiment    | "an experiment" | :pink
 
-  holiday | "a holiday" | :blue
-  escape | "an escape" | :pink
-  smuggling | "a racket" | :gold
-  espionage | "a spy story" | :violet
-  mutiny | "a mutiny" | :green
+  holiday       | "a holiday"     | :blue
+  escape        | "an escape"     | :pink
+  smuggling     | "a racket"      | :gold
+  espionage     | "a spy story"   | :violet
+  mutiny        | "a mutiny"      | :green
 }

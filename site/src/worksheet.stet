@@ -2,6 +2,7 @@
 import icons { Icon }
 import ./ramble { Ramble }
 import ./salon
+import ./shelf { Shelf }
 import ./verdict { short_tale }
 
 pub view Worksheet() {
@@ -13,6 +14,7 @@ pub view Worksheet() {
     <p class="point dye-{salon.point.dye.name}">"Sounds like {salon.point.label}"</p>
   </header>
   <Ramble/>
+  <Shelf/>
   <footer>
     <button class="ghost" disabled={@is_untouched} on.click={salon.undo()}>
       <Icon name={icons.undo_2}/>"Undo"
