@@ -1,5 +1,6 @@
 import widgets/shortcuts { Command }
 import widgets/tabs
+import widgets/toasts
 import ./worksheet { Worksheet }
 import ./finale { Finale }
 import ./salon
@@ -35,6 +36,7 @@ view Page() {
         </section>
       </tabs.Panel>
     </main>
+    <toasts.ToastList/>
   </div>
 }
 

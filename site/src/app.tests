@@ -110,3 +110,18 @@ test "each dog keeps its own haircut while another is on the table" {
   tab.click("Mrs. Pargeter")
   expect tab.is_visible("Sounds like a theft") and standing(tab).size == 18
 }
+
+test "a haircut outlasts a reload, and can still be undone" {
+  tab = open_tab("/")
+  tab.click("Mrs. Kowalski")
+  clip(tab, [2, 5])
+  tab.reload()
+  expect tab.is_visible("Sounds like a racket")
+  tab.click("Undo")
+  expect tab.is_visible("Sounds like an escape")
+}
+
+test "an address that names no story opens the first, uncut" {
+  tab = open_tab("/?story=cat&cuts=1")
+  expect tab.is_visible("The Business with the Goose") and standing(tab).size == 20
+}

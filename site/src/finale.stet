@@ -1,5 +1,8 @@
 // The sheet beside the dog once it's finished: the short tale, and the owner's opinion of it.
+import browser
 import icons { Icon }
+import router
+import widgets/toasts
 import ./salon
 import ./shelf { Shelf }
 import ./verdict { Verdict }
@@ -23,10 +26,26 @@ pub view Finale(verdict: Verdict) {
     <button class="ghost" on.click={salon.start_over()}>
       <Icon name={icons.rotate_ccw}/>"Start over"
     </button>
+    <button class="primary finish" on.click={await copy_tale(verdict)}>
+      <Icon name={icons.copy_icon}/>"Copy tale and link"
+    </button>
   </footer>
 }
 
 fn keep_clipping() {
   salon.keep_clipping()
   Window.focus("finish")
+}
+
+fn copy_tale(verdict: Verdict) {
+  opinion = "{salon.customer.owner}: “{verdict.opinion.join(" ")}”"
+  parts: List<Text> = [verdict.title, salon.tale_text, opinion, window.origin + router.url]
+  if await Clipboard.write(parts.filter(part => not part.is_empty()).join("\n\n")) {
+    toasts.show("Copied, with a link to this very dog.", kind: :success)
+  } else {
+    toasts.show(
+      "This browser wouldn't copy it. The page's address leads to this dog.",
+      kind: :error,
+    )
+  }
 }

@@ -1,5 +1,5 @@
 import test_tabs { css, open_tab, role }
-import ./groomer { clip, marked }
+import ./groomer { clip, marked, standing }
 
 with test_tabs
 
@@ -50,4 +50,26 @@ test "undoing from the finish goes back to the worksheet" {
   tab.click("Show the owner")
   tab.press("ctrl+z")
   expect tab.is_visible("Sounds like a courtship") and tab.count(css(".finale")) == 0
+}
+
+test "the copied tale has a link that shows a friend the same dog, but wins her nothing" {
+  tab = open_tab("/")
+  tab.click("Miss Adeyemi")
+  clip(tab, [2, 4, 6, 10])
+  tab.click("Show the owner")
+  tab.click("Copy tale and link")
+  expect tab.is_visible("Copied, with a link to this very dog.")
+  [title, tale, opinion, link] =
+    (tab.copied() else "").split_text("\n\n").list() else panic("it has four parts")
+  expect title == "On the Motion of Vegetables" and tab.texts(css(".tale")) == [tale]
+  expect opinion.starts_with("Miss Adeyemi: “It was science!")
+  expect link.starts_with("http") and link.ends_with("/?story=marrow&cuts=2-4-6-10&finished=yes")
+
+  friend = open_tab(tab.address(), browser: "friend")
+  expect friend.texts(css(".tale")) == [tale] and friend.count(css(".shelf .won")) == 0
+}
+
+test "a link can't finish a tale that's still long" {
+  tab = open_tab("/?story=goose&cuts=1-nonsense-99&finished=yes")
+  expect tab.is_visible("Sounds like a theft") and standing(tab).size == 18
 }

@@ -1,4 +1,7 @@
 // The page's state: whose dog is on the table, and how far the haircut has got.
+import router
+import ./bookmark { read_cuts, write_cuts }
+import ./customer { Customer }
 import ./customers
 import ./forecast { Forecast }
 import ./haircut { haircut_of }
@@ -8,24 +11,44 @@ import ./trim { Trim }
 import ./verdict { Verdict, is_short }
 
 pub live appointments = customers.all()
-pub var on_table = 0
+pub var on_table = @appointments.find_where(is_in_address) else 0
 pub live customer = @appointments[@on_table]
 
 // Each dog keeps its haircut while another is on the table.
-var trims = @appointments.map(it => Trim(it.story))
+var trims = @appointments.map(first_trim)
 pub live trim = @trims[@on_table]
 pub live sentences = tell(@trim)
 pub live point = point_of(@sentences)
 pub live tale_text = @sentences.map(it => it.text()).join(" ")
 pub live haircut = haircut_of(@trim.remaining())
 
-pub var is_finished = false
+pub var is_finished = router.query("finished") == "yes" and is_short(@trim)
 pub live verdict = if @is_finished { some(Verdict(@customer, @trim)) } else { none }
 
 // The tuft that the scissors are open around.
 var aim: Int? = none
 pub live preview = @aim.map(at => Forecast(@trim, at))
 pub var last_cut: Forecast? = none
+
+fn is_in_address(visitor: Customer) -> Bool { router.query("story") == visitor.id }
+
+fn first_trim(visitor: Customer) -> Trim {
+  if not is_in_address(visitor) { return Trim(visitor.story) }
+  read_cuts(visitor.story, router.query("cuts") else "")
+}
+
+// The address follows the haircut, so that it outlasts a reload and can be sent to a friend.
+task keep_address {
+  restart on @on_table, @trim.cuts, @is_finished
+
+  if @trim.cuts.is_empty() {
+    router.replace("?story={@customer.id}")
+  } else if @is_finished {
+    router.replace("?story={@customer.id}&cuts={write_cuts(@trim)}&finished=yes")
+  } else {
+    router.replace("?story={@customer.id}&cuts={write_cuts(@trim)}")
+  }
+}
 
 pub fn is_doomed(at: Int) -> Bool { @preview?.falling.has(at) else false }
 

@@ -40,3 +40,6 @@
 .finished .tuft:not(.fallen) .fluff { animation: flounce 0.5s ease-in-out 6 alternate }
 
 @keyframes flounce { to { scale: 1.1; rotate: 8deg } }
+
+/* A notice would otherwise cover the button that raised it. */
+.toasts { --toasts-inset: 1rem 1rem auto auto }
