@@ -6,6 +6,7 @@
 @import "./styles/tray.css";
 @import "./styles/finale.css";
 @import "./styles/shelf.css";
+@import "./styles/phone.css";
 
 @palette { color: #1f6f68; gray: warm }
 

@@ -19,6 +19,8 @@
   stroke-linecap: round;
   stroke-linejoin: round;
   user-select: none;
+  touch-action: manipulation;
+  -webkit-tap-highlight-color: transparent;
 }
 
 .customer-goose {

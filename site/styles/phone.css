@@ -1,0 +1,65 @@
+/* On a narrow screen the page scrolls. The dog stays at the top, where each cut can be seen, and
+   the tray and the buttons stay at the bottom, under the thumb. */
+@media (width < 860px) {
+  html { scroll-padding-block: 40dvh 11rem }
+  .salon { display: block; height: auto; max-width: 640px; padding: 0 0 11rem }
+  .masthead { justify-content: center; gap: 0; padding: 8px 8px 0 }
+  .masthead h1 { width: 100%; font-size: 1.5rem; text-align: center }
+  .masthead [role="tab"] { font-size: 0.85rem }
+  .workbench { display: block }
+  .stage { display: contents }
+  .sheet { border: 0; border-radius: 0 }
+  .sheet > header { padding-inline: 14px }
+  .sheet h2 { font-size: 1.15rem }
+  .point { font-size: 0.8rem }
+
+  .sheet > footer {
+    position: fixed;
+    inset: auto 0 0;
+    flex-wrap: nowrap;
+    gap: 0;
+    height: 3.6rem;
+    padding: 0 max(8px, 50% - 314px);
+    background: var(--paper);
+  }
+
+  .sheet > footer button { padding-inline: 9px; font-size: 0.85rem; white-space: nowrap }
+  .sheet > footer svg { display: none }
+
+  .scene { position: sticky; top: -3.6rem; z-index: 1 }
+  .scene > svg { flex: none; max-height: 36dvh }
+  .speech { min-height: 3.4em; margin: 8px 10px 0; padding: 4px 12px; align-content: center; font-size: 0.92rem }
+  .speech::after { left: 36px }
+  .tuft-number { font-size: 27px }
+
+  .tray {
+    position: fixed;
+    inset: auto 0 3.6rem;
+    z-index: 1;
+    gap: 5px;
+    height: auto;
+    max-height: 40dvh;
+    padding: 10px max(14px, 50% - 306px);
+    border-top: 1px solid var(--edge);
+    background: var(--paper);
+    box-shadow: 0 -4px 14px #0002;
+  }
+
+  .tray:has(.quoted) { bottom: 0 }
+  .tray .muted { font-size: 0.82rem; line-height: 1.3 }
+  .tray .words { font-size: 0.95rem; line-height: 1.3 }
+  .tray-title { font-size: 1.05rem }
+  .effects li { font-size: 0.78rem }
+
+  .finale { padding: 18px }
+  .finale h2 { font-size: 1.7rem }
+  .salon:has(.finished) { padding-bottom: 3.6rem }
+  .scene.finished, .finished + .tray { position: static; box-shadow: none }
+}
+
+/* A phone on its side has no room to keep the dog in view. */
+@media (width < 860px) and (height < 560px) {
+  html { scroll-padding-top: 0 }
+  .scene { position: static }
+  .scene > svg { max-height: 62dvh }
+}
