@@ -1,4 +1,4 @@
-// The sheet beside the dog once it's finished: the short tale, and the owner's opinion of it.
+// The sheet beside the dog once it's finished: the short tale, to read and to pass on.
 import browser
 import icons { Icon }
 import router
@@ -13,10 +13,6 @@ pub view Finale(verdict: Verdict) {
     <h2 id="tale-title" tabindex="-1">{verdict.title}</h2>
     <p class="byline">"Told by {salon.customer.owner}, and clipped by hand"</p>
     if not salon.sentences.is_empty() { <p class="tale">{salon.tale_text}</p> }
-    <figure class="opinion">
-      <figcaption>"What she apparently meant"</figcaption>
-      <blockquote>"“{verdict.opinion.join(" ")}”"</blockquote>
-    </figure>
   </article>
   <Shelf/>
   <footer>

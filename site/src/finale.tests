@@ -26,9 +26,9 @@ test "the finished tale comes with an opinion and a name for the cut" {
       + "And so the Gazette ran THIEF STRIKES AT MAJOR'S, with quite a flattering sketch. "
       + "So I'm up before the magistrate on Saturday, and the dog is my character witness.",
   ]
-  expect tab.has_text(css(".opinion"), "Apparently I'm a thief.")
+  expect tab.has_text(css(".speech"), "Apparently I'm a thief.")
     and tab.is_visible("It was a theft")
-  expect tab.is_visible("The Footstool") and tab.has_text(css(".speech"), "He looks upholstered.")
+  expect tab.is_visible("The Footstool") and tab.has_text(css(".tray"), "He looks upholstered.")
 }
 
 test "a finished dog can't be clipped until it's back on the worksheet" {

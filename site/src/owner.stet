@@ -16,7 +16,7 @@ pub view Owner() {
       <path class="sleeve" d="M 162 282 Q 204 350 222 290"/>
       <path
         class="face"
-        d="M 212 280 q -6 -14 4 -20 l 2 -18 q 5 -6 9 0 l 0 18 q 14 6 8 22 q -12 8 -23 -2 Z"
+        d="M 211 282 q -7 -14 3 -22 l 26 -15 q 8 -1 5 7 l -13 11 q 8 10 1 19 q -11 7 -22 0 Z"
       />
     </g>
     <path class="sleeve-edge" d="M 64 284 Q 28 356 84 366"/>

@@ -6,11 +6,6 @@ import ./shelf { Rosette }
 
 pub view Scene() {
   live tufts = salon.sentences.size.with_noun("tuft", "tufts")
-  live speech: Text = if salon.is_finished {
-    salon.haircut.remark
-  } else {
-    salon.customer.remark(salon.trim, salon.point)
-  }
 
   <div
     class="scene customer-{salon.customer.id}"
@@ -18,7 +13,7 @@ pub view Scene() {
     role="presentation"
     on.click={salon.look_away()}
   >
-    <p class="speech">{@speech}</p>
+    <Speech/>
     <svg
       viewBox="0 0 900 600"
       preserveAspectRatio="xMidYMax meet"
@@ -35,6 +30,18 @@ pub view Scene() {
       }
     </svg>
   </div>
+}
+
+view Speech() {
+  if salon.verdict is some(verdict) {
+    <p class="speech" role="status">
+      <strong>"What she apparently meant"</strong>
+      {verdict.opinion.join(" ")}
+    </p>
+  } else {
+    remark = salon.customer.remark(salon.trim, salon.point)
+    <p class="speech" key={remark}>{remark}</p>
+  }
 }
 
 // The wall and the floor run on past the picture's edges, to fill a box of any shape.

@@ -11,6 +11,7 @@ pub view Tray() {
     if salon.is_finished {
       <p class="muted">"{salon.customer.dog} is wearing"</p>
       <p class="tray-title haircut">{salon.haircut.title}</p>
+      <p class="words">"“{salon.haircut.remark}”"</p>
     } else if salon.preview is some(preview) {
       <Preview preview={preview}/>
     } else if salon.last_cut is some(cut) {

@@ -43,5 +43,15 @@ body { background: var(--counter) }
 
 .sheet > header { justify-content: space-between; border-bottom: 1px solid var(--edge) }
 .sheet > footer { padding-inline: 12px; border-top: 1px solid var(--edge) }
-.sheet h2 { margin: 0; font: 700 1.35rem/1.2 var(--font-heading) }
+.sheet > header h2 { margin: 0; font: 700 1.35rem/1.2 var(--font-heading) }
 .finish { margin-inline-start: auto }
+
+@media (860px <= width < 1180px) {
+  .salon .words { font-size: 0.95rem; line-height: 1.3 }
+  .salon .effects li, .salon .point { font-size: 0.78rem }
+  .salon .speech { font-size: 1rem }
+  .sheet > header h2 { font-size: 1.15rem }
+  .sheet > footer { gap: 0 }
+  .sheet > footer button { padding-inline: 9px }
+  .sheet > footer svg { display: none }
+}

@@ -10,7 +10,7 @@
   .stage { display: contents }
   .sheet { border: 0; border-radius: 0 }
   .sheet > header { padding-inline: 14px }
-  .sheet h2 { font-size: 1.15rem }
+  .sheet > header h2 { font-size: 1.15rem }
   .point { font-size: 0.8rem }
 
   .sheet > footer {

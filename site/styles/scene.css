@@ -65,6 +65,8 @@
   border-radius: 16px;
   background: #fff;
   font: italic 1.1rem/1.3 var(--font-heading);
+  transform-origin: 90px 100%;
+  animation: pipe-up 0.25s ease-out;
 }
 
 .speech::after {
@@ -99,7 +101,7 @@
 .hair { fill: var(--hair); stroke: var(--ink) }
 .rouge, .blush { fill: #e8695f55 }
 .lens { fill: #ffffffcc; stroke: var(--ink) }
-.mouth { fill: #5e1c2c; stroke: #d2404f; stroke-width: 4 }
+.mouth { fill: #5e1c2c; stroke: var(--ink); stroke-width: 2 }
 .pearl { fill: #fffaf0 }
 .pearls { fill: none; stroke: #fffaf0; stroke-width: 10; stroke-dasharray: 0 11 }
 .hat { fill: var(--hat); stroke: var(--ink) }
@@ -118,3 +120,20 @@
 .tag { fill: #ffd978; stroke: var(--ink) }
 .tongue { fill: #ef7d8b; stroke: var(--ink) }
 .eye-white { fill: #fff; stroke: var(--ink) }
+
+/* She talks until there's nothing left to say, and the dog keeps an eye on the scissors. */
+.mouth, .eye { transform-box: fill-box; transform-origin: center }
+.mouth { animation: chatter 0.9s linear infinite }
+.gesture { transform-origin: 162px 282px; animation: wag-finger 1.4s ease-in-out infinite alternate }
+.eye { animation: blink 5s infinite }
+.eye .pupil, .brows, .tongue { transition: translate 0.2s }
+.finished :is(.mouth, .gesture) { animation: none }
+.finished .mouth { scale: 1.2 0.3 }
+.scene:has(.scissors) .eye .pupil { translate: 7px 0 }
+.scene:has(.scissors) .tongue { translate: 0 -27px }
+.scene:has(.scissors) .brows, .finished .brows { translate: 0 -5px }
+
+@keyframes chatter { 20%, 55% { scale: 1.1 0.25 } 35%, 80% { scale: 0.85 0.9 } }
+@keyframes wag-finger { to { rotate: 9deg } }
+@keyframes blink { 0%, 96%, 100% { scale: 1 } 98% { scale: 1 0.1 } }
+@keyframes pipe-up { from { scale: 0.85; opacity: 0 } }
