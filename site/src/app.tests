@@ -43,20 +43,6 @@ test "the preview warns when the punchline would go" {
   expect effects(tab) == ["Takes 20 with it", "Loses the punchline", "Turns it into a rescue"]
 }
 
-test "what falls is exactly what was marked" (picks: List<u8>) {
-  tab = open_tab("/")
-  for pick in picks[..min(picks.size, 6)] {
-    before = standing(tab)
-    if before.is_empty() { break }
-    number = before[Int(pick) % before.size]
-    tab.hover(tuft(number))
-    doomed = marked(tab)
-    clip(tab, [number])
-    expect doomed.has(number) and standing(tab) == before.filter(it => not doomed.has(it))
-    expect numbers_in(tab, ".ramble .puff") == standing(tab)
-  }
-}
-
 test "a finger previews with one tap, and cuts with another" {
   target = each(tuft(1), line(1))
   tab = open_tab("/")

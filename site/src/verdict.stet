@@ -19,7 +19,7 @@ pub data Verdict {
 }
 
 pub fn Verdict.new(customer: Customer, trim: Trim) -> Verdict {
-  claim if result.wins_rosette { trim.remaining().size <= 8 and trim.has(19) }
+  claim if result.wins_rosette { trim.remaining().size <= short_tale and trim.has(tail) }
 
   sentences = tell(trim)
   point = point_of(sentences)
