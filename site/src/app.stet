@@ -1,11 +1,12 @@
+// The frame of the page: the appointments, the dog on its table, and the sheet beside it.
 import widgets/shortcuts { Command }
 import widgets/tabs
 import widgets/toasts
-import ./worksheet { Worksheet }
 import ./finale { Finale }
 import ./salon
 import ./scene { Scene }
 import ./tray { Tray }
+import ./worksheet { Worksheet }
 
 type Shortcut = undo | look_away
 

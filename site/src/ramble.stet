@@ -22,8 +22,8 @@ view Line(sentence: Sentence) {
     class.doomed={salon.is_doomed(@at)}
     class.shifted={@has_new_cause}
     data-line={@at + 1}
-    on.pointermove={if not event.touch { salon.aim_at(@at) }}
-    on.pointerleave={if not event.touch { salon.look_away() }}
+    on.pointermove={salon.point_at(@at, event)}
+    on.pointerleave={salon.point_away(event)}
     on.mousedown={event.prevent_default()}
     on.focus={salon.aim_at(@at)}
     on.blur={salon.look_away()}

@@ -58,6 +58,17 @@ pub fn aim_at(at: Int) {
 
 pub fn look_away() { @aim = none }
 
+// Only a mouse aims by pointing. A finger or a pen leaves as each tap ends, and would lose its aim.
+pub fn point_at(at: Int, event: PointerEvent) {
+  if is_mouse(event) { aim_at(at) }
+}
+
+pub fn point_away(event: PointerEvent) {
+  if is_mouse(event) { look_away() }
+}
+
+fn is_mouse(event: PointerEvent) -> Bool { not event.touch and not event.pen }
+
 // Nothing is cut until its preview has been shown. A mouse or the focus has aimed already, and a
 // finger aims with its first tap.
 pub fn press(at: Int) {

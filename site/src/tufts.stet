@@ -34,8 +34,8 @@ view Tuft(at: Int, spot: Spot, dye: Dye) {
     class.doomed={salon.is_doomed(at)}
     data-tuft={at + 1}
     style.translate="{@place.x}px {@place.y}px"
-    on.pointermove={if not event.touch { salon.aim_at(at) }}
-    on.pointerleave={if not event.touch { salon.look_away() }}
+    on.pointermove={salon.point_at(at, event)}
+    on.pointerleave={salon.point_away(event)}
     on.click={
       event.stop_propagation()
       salon.press(at)
