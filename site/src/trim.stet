@@ -24,10 +24,12 @@ pub fn Trim.has(self, at: Int) -> Bool { stands(@footings, at) }
 // The incidents that still stand, in the story's order.
 pub fn Trim.remaining(self) -> List<Int> {
   claim every at: Int { result.has(at) == @has(at) }
+  claim every place in 1..result.size { result[place - 1] < result[place] }
 
   var found = List<Int>()
   for at in 0..@footings.size {
     invariant every other: Int { found.has(other) == (other < at and @has(other)) }
+    invariant every place in 1..found.size { found[place - 1] < found[place] }
 
     if @has(at) { found.push(at) }
   }
@@ -36,6 +38,11 @@ pub fn Trim.remaining(self) -> List<Int> {
 }
 
 pub fn Trim.cause_of(self, at: Int) -> Int? {
+  claim (result is none) == (not @has(at) or @story.incidents[at].is_opening())
+  claim if result is some(cause) {
+    cause < at and @has(cause) and @story.incidents[at].causes.has(cause)
+  }
+
   if @footings.get(at) is some(:leaning(cause)) { cause } else { none }
 }
 
@@ -54,6 +61,8 @@ pub fn Trim.chain_behind(self, last: Int) -> List<Lean> {
 
 // The preview: the incident at `at`, and all that would fall with it.
 pub fn Trim.would_fall(self, at: Int) -> List<Int> {
+  claim every other in result { @has(other) }
+
   if not @has(at) { return [] }
   after = settle(@story, @cuts + [at])
   @remaining().filter(other => not stands(after, other))
