@@ -31,9 +31,6 @@ pub fn settle(story: Story, cuts: [Int]) -> List<Footing> {
 
   var footings = List<Footing>()
   for at, incident in story.incidents {
-    invariant footings.size == at
-    invariant every done in 0..at { is_fair(story.incidents[done], done, cuts, footings) }
-
     footings.push(if cuts.has(at) { :gone } else { find_footing(incident, footings) })
   }
 

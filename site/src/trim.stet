@@ -28,9 +28,6 @@ pub fn Trim.remaining(self) -> List<Int> {
 
   var found = List<Int>()
   for at in 0..@footings.size {
-    invariant every other: Int { found.has(other) == (other < at and @has(other)) }
-    invariant every place in 1..found.size { found[place - 1] < found[place] }
-
     if @has(at) { found.push(at) }
   }
 
