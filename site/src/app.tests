@@ -111,3 +111,33 @@ test "an address that names no story opens the first, uncut" {
   tab = open_tab("/?story=cat&cuts=1")
   expect tab.is_visible("The Business with the Goose") and standing(tab).size == 20
 }
+
+test "a tuft and its line share a dye, and a clipping keeps its own" {
+  tab = open_tab("/")
+  clip(tab, [10])
+  expect numbers_in(tab, ".line-of-story.dye-violet .puff") == [8, 12, 14, 17, 18, 20]
+  expect tab.count(css(".tuft.dye-violet")) == 6
+  for number in [8, 12, 14, 17, 18, 20] {
+    expect tab.count(css(".tuft.dye-violet[data-tuft='{number}']")) == 1
+  }
+
+  expect tab.count(css(".tuft.fallen.dye-blue[data-tuft='10']")) == 1
+}
+
+test "the tray quotes the tuft that's aimed at, and reports a cut that leaves the point alone" {
+  tab = open_tab("/?story=goose&cuts=1")
+  tab.hover(tuft(19))
+  expect tab.texts(css(".quoted .words"))
+    == ["So my sister Maud has stopped speaking to me, which has been lovely."]
+  expect effects(tab) == ["Falls alone"]
+  clip(tab, [19])
+  expect tab.is_visible("Snip! Down went 19.") and effects(tab) == ["It's still a theft"]
+}
+
+test "the preview goes when the focus leaves the story" {
+  tab = open_tab("/?story=goose&cuts=1")
+  tab.focus(line(20))
+  expect marked(tab) == [20]
+  tab.press("tab")
+  expect tab.is_focused("Undo") and marked(tab) == []
+}

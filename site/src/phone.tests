@@ -28,3 +28,11 @@ test "Snip cuts what a tap has previewed, and a tap on the wall thinks better of
   tab.tap("Snip")
   expect standing(tab)[..2] == [3, 4] and standing(tab).size == 18
 }
+
+test "a finger that slides over the coat aims at nothing" {
+  tab = open_phone("/")
+  tab.finger_down(tuft(10), 20.0, 20.0)
+  tab.finger_move(tuft(10), 20.0, -60.0)
+  tab.finger_up()
+  expect marked(tab) == [] and standing(tab).size == 20
+}
