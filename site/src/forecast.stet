@@ -13,11 +13,20 @@ pub data Forecast {
   new_point: Slant?,
 }
 
+spec fn is_new(lean: Lean, before: Trim, after: Trim) -> Bool {
+  after.cause_of(lean.at) == lean.cause and before.cause_of(lean.at) != lean.cause
+}
+
 pub fn Forecast.new(trim: Trim, at: Int) -> Forecast {
+  spec clipped = trim.without(at)
   claim result.at == at and result.falling == trim.would_fall(at)
 
-  var after = copy trim
-  after.clip(at)
+  // It names each survivor whose cause would change, with the new cause, and no others.
+  claim every lean: Lean { result.shifts.has(lean) == is_new(lean, trim, clipped) }
+  claim (result.new_point is none) == (point_of(tell(clipped)) == point_of(tell(trim)))
+  claim if result.new_point is some(point) { point == point_of(tell(clipped)) }
+
+  after = trim.without(at)
   point = point_of(tell(after))
   Forecast {
     at,
@@ -28,8 +37,14 @@ pub fn Forecast.new(trim: Trim, at: Int) -> Forecast {
 }
 
 fn shifts_between(before: Trim, after: Trim) -> List<Lean> {
+  claim every lean: Lean { result.has(lean) == is_new(lean, before, after) }
+
   var shifts = List<Lean>()
-  for at in after.remaining() {
+  for at in 0..after.story.size() {
+    invariant every lean: Lean {
+      shifts.has(lean) == (lean.at < at and is_new(lean, before, after))
+    }
+
     cause = after.cause_of(at) else continue
     if before.cause_of(at) != cause { shifts.push(Lean { at, cause }) }
   }
@@ -38,4 +53,8 @@ fn shifts_between(before: Trim, after: Trim) -> List<Lean> {
 }
 
 // The tufts that fall without being cut themselves.
-pub fn Forecast.dragged_down(self) -> List<Int> { @falling.filter(other => other != @at) }
+pub fn Forecast.dragged_down(self) -> List<Int> {
+  claim every other: Int { result.has(other) == (@falling.has(other) and other != @at) }
+
+  @falling.filter(other => other != @at)
+}

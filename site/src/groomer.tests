@@ -1,5 +1,6 @@
 // What the page tests do and read. Tufts go by the numbers that they wear, from 1.
 import test_tabs { BrowserTab, css, wait }
+import ./coat { spots }
 
 pub fn tuft(number: Int) -> Text { css(".tuft[data-tuft='{number}']") }
 
@@ -38,3 +39,16 @@ fn expect_only(tab: BrowserTab, selector: Str, numbers: [Int]) {
 }
 
 pub fn effects(tab: BrowserTab) -> List<Text> { tab.texts(css(".effects li")) }
+
+// Whether these are all the group's arrows, each drawn from beside one tuft to beside the other.
+pub fn has_arrows(tab: BrowserTab, group: Str, arrows: [(Int, Int)]) -> Bool {
+  tab.count(css(".{group} .thread")) == arrows.size and arrows.all(((from, to)) => {
+    line = css(".{group} [data-from='{from}'][data-to='{to}'] .thread-line")
+    numbers = (tab.attribute(line, "d") else "").words().list().filter_map(word => word.to_float())
+    is_beside(from, numbers[0], numbers[1]) and is_beside(to, numbers[4], numbers[5])
+  })
+}
+
+fn is_beside(number: Int, x: F64, y: F64) -> Bool {
+  (spots[number - 1].x - x).abs() < 24.0 and (spots[number - 1].y - y).abs() < 24.0
+}

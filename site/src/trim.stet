@@ -84,6 +84,13 @@ pub fn Trim.clip(edit self, at: Int) {
   @footings = footings
 }
 
+// The haircut as `clip` would leave it.
+pub fn Trim.without(self, at: Int) -> Trim {
+  var after = copy self
+  after.clip(at)
+  after
+}
+
 pub fn Trim.undo(edit self) {
   _ = @cuts.pop()
   @footings = settle(@story, @cuts)
