@@ -8,15 +8,19 @@ pub fn stands(footings: [Footing], at: Int) -> Bool {
 }
 
 // An incident is gone only if it was clipped, or if every one of its causes is gone. Otherwise it's
-// an opening circumstance, or it leans on a cause of its own that comes earlier and still stands.
+// an opening circumstance, or it leans on a cause of its own that comes earlier and still stands,
+// and is the first such in the owner's order.
 pub spec fn is_fair(incident: Incident, at: Int, cuts: [Int], footings: [Footing]) -> Bool {
   match footings[at] {
     :gone => cuts.has(at)
       or (not incident.is_opening()
         and every cause in incident.causes { not stands(footings, cause) })
     :opening => not cuts.has(at) and incident.is_opening()
-    :leaning(cause) =>
-      not cuts.has(at) and cause < at and incident.causes.has(cause) and stands(footings, cause)
+    :leaning(cause) => not cuts.has(at)
+      and cause < at
+      and incident.causes.has(cause)
+      and stands(footings, cause)
+      and incident.causes.first_where(it => stands(footings, it)) == cause
   }
 }
 
@@ -61,4 +65,19 @@ pub proof fn nothing_grows_back(
   if count > 0 {
     nothing_grows_back(story, cuts, before, more_cuts, after, count - 1)
   }
+}
+
+// The cuts leave only one way for the first `count` incidents to stand.
+pub proof fn settles_one_way(
+  story: Story,
+  cuts: [Int],
+  one: [Footing],
+  other: [Footing],
+  count: Int,
+) {
+  require is_settled(story, cuts, one) and is_settled(story, cuts, other)
+  require 0 <= count <= story.size()
+  claim every at in 0..count { one[at] == other[at] }
+
+  if count > 0 { settles_one_way(story, cuts, one, other, count - 1) }
 }

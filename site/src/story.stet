@@ -13,7 +13,11 @@ pub data Incident {
   wordings: List<Wording> where it.size > 0,
 }
 
-pub fn Incident.is_opening(self) -> Bool { @causes.is_empty() }
+pub fn Incident.is_opening(self) -> Bool {
+  claim result == (@causes.size == 0)
+
+  @causes.is_empty()
+}
 
 // An incident takes on the slant of its cause if it can be told that way. Otherwise it turns the
 // story toward its own first slant.
@@ -44,7 +48,22 @@ pub data Draft {
 
 pub type Flaw = repeated_name(Text) | cause_not_earlier(Text)
 
+spec fn is_as_written(incident: Incident, draft: Draft, drafts: [Draft]) -> Bool {
+  incident.gist == draft.gist
+    and incident.wordings == draft.wordings
+    and incident.causes.size == draft.causes.size
+    and every rank, cause in incident.causes {
+      0 <= cause < drafts.size and drafts[cause].name == draft.causes[rank]
+    }
+}
+
 pub fn Story.new(drafts: [Draft]) -> Story {
+  // The story is the one that was written, with the same causes in the same order.
+  claim if succeeds {
+    result.incidents.size == drafts.size
+      and every at, draft in drafts { is_as_written(result.incidents[at], draft, drafts) }
+  }
+
   var incidents = List<Incident>()
   for at, draft in drafts {
     earlier = drafts[..at]

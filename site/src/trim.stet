@@ -1,5 +1,5 @@
 // A story partway through its haircut. Other files can change one only by `clip` and `undo`.
-import ./footing { Footing, is_settled, nothing_grows_back, settle, stands }
+import ./footing { Footing, is_settled, nothing_grows_back, settle, settles_one_way, stands }
 import ./story { Story }
 
 pub type Trim {
@@ -14,7 +14,7 @@ pub type Trim {
 pub data Lean { key at: Int, cause: Int }
 
 pub fn Trim.new(take story: Story) -> Trim {
-  claim result.cuts.is_empty()
+  claim result.cuts.is_empty() and identical(result.story, story)
 
   Trim { footings: settle(story, []), story, cuts: [] }
 }
@@ -40,6 +40,10 @@ pub fn Trim.cause_of(self, at: Int) -> Int? {
     cause < at and @has(cause) and @story.incidents[at].causes.has(cause)
   }
 
+  claim if @has(at) {
+    result == @story.incidents[at].causes.first_where(cause => @has(cause))
+  }
+
   if @footings.get(at) is some(:leaning(cause)) { cause } else { none }
 }
 
@@ -47,8 +51,15 @@ pub fn Trim.cause_of(self, at: Int) -> Int? {
 pub fn Trim.chain_behind(self, last: Int) -> List<Lean> {
   claim every lean in result { @cause_of(lean.at) == lean.cause }
 
+  // It has no gaps, and doesn't stop short.
+  claim result.first()?.at == if @cause_of(last) is none { none } else { some(last) }
+  claim every place in 1..result.size { result[place].at == result[place - 1].cause }
+  claim if result.last() is some(lean) { @story.incidents[lean.cause].is_opening() }
+
   var chain = List<Lean>(), at = last
   while @cause_of(at) is some(cause) {
+    invariant (chain.first()?.at else at) == last
+
     chain.push(Lean { at, cause })
     at = cause
   }
@@ -92,6 +103,9 @@ pub fn Trim.without(self, at: Int) -> Trim {
 }
 
 pub fn Trim.undo(edit self) {
+  claim identical(@story, old @story)
+  claim @cuts == (old @cuts)[..max(old @cuts.size - 1, 0)]
+
   _ = @cuts.pop()
   @footings = settle(@story, @cuts)
 }
@@ -101,4 +115,25 @@ pub proof fn nothing_is_left_unexplained(trim: Trim, at: Int) {
   require trim.has(at)
   claim trim.story.incidents[at].is_opening()
     or any cause in trim.story.incidents[at].causes { cause < at and trim.has(cause) }
+}
+
+// Undo puts everything back as it was before the cut, causes included.
+pub fn undo_restores(trim: Trim, at: Int) -> Bool {
+  claim if trim.has(at) { result }
+
+  var undone = trim.without(at)
+  undone.undo()
+  proof if trim.has(at) {
+    settles_one_way(trim.story, trim.cuts, trim.footings, undone.footings, trim.story.size())
+  }
+
+  undone.cuts == trim.cuts and undone.footings == trim.footings
+}
+
+// A dog that hasn't been clipped has every tuft.
+pub proof fn all_stand_at_first(trim: Trim, count: Int) {
+  require trim.cuts.is_empty() and 0 <= count <= trim.story.size()
+  claim every at in 0..count { trim.has(at) }
+
+  if count > 0 { all_stand_at_first(trim, count - 1) }
 }
