@@ -68,3 +68,10 @@ pub fn PlainStory.new_causes(self, number: Int) -> List<(Int, Int)> {
     if is_old { none } else { (cause, line.number) }
   })
 }
+
+pub fn count_word(text: Str, word: Str) -> Int {
+  letters = text.lower_ascii().bytes.map(byte => if byte is 'a'..='z' { byte } else { ' ' })
+  letters.words().list().count(it => it == word.bytes)
+}
+
+pub fn count_linking_words(text: Str) -> Int { count_word(text, "so") + count_word(text, "because") }

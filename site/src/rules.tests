@@ -2,6 +2,7 @@
 import test_tabs { BrowserTab, css, open_tab }
 import ./customers
 import ./groomer { clip, marked, numbers_in, standing, tuft }
+import ./plain_story { count_linking_words }
 import ./story { Story }
 
 with test_tabs
@@ -11,11 +12,6 @@ type TuftNumber = Int where 1 <= it <= 20
 
 fn open_with_cuts(guest: Guest, cuts: [TuftNumber]) -> BrowserTab {
   open_tab("/?story={customers.all()[guest].id}&cuts={cuts.map(it => "{it}").join("-")}")
-}
-
-fn count_linking_words(text: Str) -> Int {
-  letters = text.lower_ascii().bytes.map(byte => if byte is 'a'..='z' { byte } else { ' ' })
-  letters.words().list().count(word => word == "so".bytes or word == "because".bytes)
 }
 
 // Whether a line's first words are justified by the lines above it.

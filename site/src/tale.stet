@@ -20,10 +20,21 @@ spec fn is_honest(trim: Trim, tale: [Sentence], place: Int) -> Bool {
   }
 }
 
+// An opening is told the first way, and any other incident in the light of what it leans on.
+spec fn follows_its_cause(trim: Trim, tale: [Sentence], place: Int) -> Bool {
+  incident = trim.story.incidents[tale[place].at]
+  cause = trim.cause_of(tale[place].at) else return tale[place].wording == incident.wordings[0]
+  any earlier in 0..place {
+    tale[earlier].at == cause
+      and tale[place].wording == incident.wording_after(tale[earlier].wording.slant)
+  }
+}
+
 pub fn tell(trim: Trim) -> List<Sentence> {
   claim result.map(it => it.at) == trim.remaining()
   claim every place in 0..result.size { is_honest(trim, result, place) }
   claim every it in result { trim.story.incidents[it.at].wordings.has(it.wording) }
+  claim every place in 0..result.size { follows_its_cause(trim, result, place) }
 
   var tale = List<Sentence>()
   for at in trim.remaining() { tale.push(next_sentence(trim, tale, at)) }
@@ -51,6 +62,12 @@ pub fn slant_at(tale: [Sentence], at: Int) -> Slant? { sentence_at(tale, at)?.wo
 
 // The words that join a sentence on. They vary with the incident, as a talker's would.
 pub fn Sentence.lead(self) -> Text {
+  claim match @link {
+    :unlinked => result == ""
+    :so => any phrase in so_phrases { result == "{phrase} " }
+    :because(_, gist) => any phrase in because_phrases { result == "{phrase} {gist}, " }
+  }
+
   match @link {
     :unlinked => ""
     :so => "{so_phrases[@at % so_phrases.size]} "

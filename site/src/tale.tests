@@ -1,3 +1,4 @@
+import ./plain_story { count_word }
 import ./prose { has_linking_word }
 import ./samples {
   Position, basket, cat_story, debt, ladder, splinter, storm, stuck, tangled_story,
@@ -23,6 +24,12 @@ test "so follows its cause directly, and because recalls it" {
 
 test "because becomes so when the sentences between are clipped" {
   expect cat_tale([debt, splinter]).map(it => it.lead()) == ["", "So ", "And so ", "So "]
+}
+
+test "each joining phrase says its own word once, and not the other" {
+  expect so_phrases.all(it => count_word(it, "so") == 1 and count_word(it, "because") == 0)
+  expect because_phrases.all(it => count_word(it, "because") == 1 and count_word(it, "so") == 0)
+  expect because_phrases.all(it => it.lower_ascii().ends_with("because"))
 }
 
 test "a new cause turns a rescue into a theft" {

@@ -8,7 +8,11 @@ import ./trim { Trim }
 // The most tufts that a finished tale may have.
 pub const short_tale = 8
 
-pub fn is_short(trim: Trim) -> Bool { trim.remaining().size <= short_tale }
+pub fn is_short(trim: Trim) -> Bool {
+  claim result == (trim.remaining().size <= 8)
+
+  trim.remaining().size <= short_tale
+}
 
 pub data Verdict {
   point: Slant,
@@ -19,7 +23,9 @@ pub data Verdict {
 }
 
 pub fn Verdict.new(customer: Customer, trim: Trim) -> Verdict {
-  claim if result.wins_rosette { trim.remaining().size <= short_tale and trim.has(tail) }
+  spec has_moral = customer.morals.any(it => it.slant == point_of(tell(trim)))
+  claim result.wins_rosette == (has_moral and is_short(trim) and trim.has(tail))
+  claim result.point == if has_moral { point_of(tell(trim)) } else { :chatter }
 
   sentences = tell(trim)
   point = point_of(sentences)
