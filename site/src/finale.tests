@@ -1,5 +1,6 @@
 import test_tabs { css, open_tab, role }
 import ./groomer { clip, marked, standing }
+import ./plain_story { count_linking_words }
 
 with test_tabs
 
@@ -72,4 +73,13 @@ test "the copied tale has a link that shows a friend the same dog, but wins her 
 test "a link can't finish a tale that's still long" {
   tab = open_tab("/?story=goose&cuts=1-nonsense-99&finished=yes")
   expect tab.is_visible("Sounds like a theft") and standing(tab).size == 18
+}
+
+test "Stet's notice that a rosette wasn't saved says neither because nor so" {
+  tab = open_tab("/?story=goose&cuts=2-3-4-6")
+  tab.set_storage_full(true)
+  tab.click("Show the owner")
+  expect tab.has_text(css("body"), "couldn't be saved")
+  expect count_linking_words(tab.texts(css("body"))[0])
+    == count_linking_words(tab.texts(css(".tale"))[0])
 }

@@ -1,7 +1,8 @@
 // The name of the shape that the dog is left in, and what its owner makes of it.
 import ./coat { Region, spots }
+import ./prose { Prose }
 
-pub table Haircut | title: Str           | remark: Str {
+pub table Haircut | title: Prose         | remark: Prose {
   bald            | "The Boiled Chicken" | "I'm sure I came in with more dog than that."
   dandelion       | "The Dandelion"      | "It's all gone to his head. I daren't take him out in a wind."
   lion            | "The Bankrupt Lion"  | "He's very grand from the front. I shall have him enter rooms slowly."

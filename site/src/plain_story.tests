@@ -74,4 +74,6 @@ pub fn count_word(text: Str, word: Str) -> Int {
   letters.words().list().count(it => it == word.bytes)
 }
 
-pub fn count_linking_words(text: Str) -> Int { count_word(text, "so") + count_word(text, "because") }
+pub fn count_linking_words(text: Str) -> Int {
+  count_word(text, "so") + count_word(text, "because")
+}

@@ -1,9 +1,10 @@
 // A slant is the light in which an incident is told, and each has a dye for its tufts. No story
 // uses two slants that have the same dye.
+import ./prose { Prose }
 
 pub type Dye = white | blue | gold | pink | green | violet
 
-pub table Slant | label: Str      | dye: Dye {
+pub table Slant | label: Prose    | dye: Dye {
   chatter       | "small talk"    | :white
   rescue        | "a rescue"      | :blue
   theft         | "a theft"       | :gold
