@@ -67,3 +67,29 @@ test "the end of the story finds new causes too" {
   expect effects(tab)
     == ["Falls alone", "19 will lean on 14", "20 will lean on 16", "Turns it into a courtship"]
 }
+
+// A click with no pointer or focus before it, as a finger's tap arrives.
+fn touch(tab: BrowserTab, number: Int) { tab.fire_event(tuft(number), "click") }
+
+test "a preview doesn't outlive the haircut that it was for" {
+  change = each("Undo", "Start over", "Miss Adeyemi", "Show the owner")
+  tab = open_tab("/?story=goose&cuts=2-3-4-6")
+  touch(tab, 15)
+  expect marked(tab).has(15)
+  tab.click(change)
+  if change == "Show the owner" { tab.click("Keep clipping") }
+  expect marked(tab) == [] and tab.count(css(".scissors, .quoted, .shifts")) == 0
+
+  // The next tap has to show a fresh preview, and cut nothing.
+  before = standing(tab)
+  touch(tab, 15)
+  expect standing(tab) == before and marked(tab).has(15)
+}
+
+test "Undo by the keyboard closes the scissors, though the pointer hasn't moved" {
+  tab = open_tab("/?story=goose&cuts=1")
+  tab.hover(tuft(5))
+  expect marked(tab) == [5]
+  tab.press("ctrl+z")
+  expect standing(tab).size == 20 and marked(tab) == []
+}

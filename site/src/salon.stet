@@ -3,32 +3,35 @@ import router
 import ./bookmark { read_cuts, write_cuts }
 import ./customer { Customer }
 import ./customers
-import ./forecast { Forecast }
+import ./grooming { Grooming }
 import ./haircut { haircut_of }
 import ./prizes
 import ./tale { point_of, tell }
 import ./trim { Trim }
-import ./verdict { Verdict, is_short }
+import ./verdict { Verdict }
 
 pub live appointments = customers.all()
-pub var on_table = @appointments.find_where(is_in_address) else 0
+var grooming = first_grooming(@appointments)
+pub live on_table = @grooming.on_table
 pub live customer = @appointments[@on_table]
 
-// Each dog keeps its haircut while another is on the table.
-var trims = @appointments.map(first_trim)
-pub live trim = @trims[@on_table]
+pub live trim = @grooming.trims[@on_table]
 pub live sentences = tell(@trim)
 pub live point = point_of(@sentences)
 pub live tale_text = @sentences.map(it => it.text()).join(" ")
 pub live haircut = haircut_of(@trim.remaining())
 
-pub var is_finished = router.query("finished") == "yes" and is_short(@trim)
+pub live is_finished = @grooming.is_finished
 pub live verdict = if @is_finished { some(Verdict(@customer, @trim)) } else { none }
 
-// The tuft that the scissors are open around.
-var aim: Int? = none
-pub live preview = @aim.map(at => Forecast(@trim, at))
-pub var last_cut: Forecast? = none
+pub live preview = @grooming.preview
+pub live last_cut = @grooming.last_cut
+
+fn first_grooming(visitors: [Customer]) -> Grooming {
+  var first = Grooming(visitors.map(first_trim), visitors.find_where(is_in_address) else 0)
+  if router.query("finished") == "yes" { first.finish() }
+  first
+}
 
 fn is_in_address(visitor: Customer) -> Bool { router.query("story") == visitor.id }
 
@@ -52,11 +55,9 @@ task keep_address {
 
 pub fn is_doomed(at: Int) -> Bool { @preview?.falling.has(at) else false }
 
-pub fn aim_at(at: Int) {
-  if @trim.has(at) and not @is_finished { @aim = at }
-}
+pub fn aim_at(at: Int) { @grooming.aim_at(at) }
 
-pub fn look_away() { @aim = none }
+pub fn look_away() { @grooming.look_away() }
 
 // Only a mouse aims by pointing. A finger or a pen leaves as each tap ends, and would lose its aim.
 pub fn point_at(at: Int, event: PointerEvent) {
@@ -72,14 +73,7 @@ fn is_mouse(event: PointerEvent) -> Bool { not event.touch and not event.pen }
 // Nothing is cut until its preview has been shown. A mouse or the focus has aimed already, and a
 // finger aims with its first tap.
 pub fn press(at: Int) {
-  if @aim != at {
-    aim_at(at)
-  } else if not reopen_scissors.running {
-    @last_cut = @preview
-    @trims[@on_table].clip(at)
-    look_away()
-    reopen_scissors()
-  }
+  if reopen_scissors.running { aim_at(at) } else if @grooming.press(at) { reopen_scissors() }
 }
 
 // A cut slides another line under the pointer, and a double click mustn't clip that one too.
@@ -89,30 +83,15 @@ action reopen_scissors() {
   await sleep(400ms)
 }
 
-pub fn undo() {
-  @trims[@on_table].undo()
-  keep_clipping()
-}
+pub fn undo() { @grooming.undo() }
 
-pub fn start_over() {
-  @trims[@on_table] = Trim(@customer.story)
-  keep_clipping()
-}
+pub fn start_over() { @grooming.start_over() }
 
-pub fn call_in(appointment: Int) {
-  if appointment == @on_table { return }
-  @on_table = appointment
-  keep_clipping()
-}
+pub fn call_in(appointment: Int) { @grooming.call_in(appointment) }
 
 pub fn finish() {
-  @is_finished = is_short(@trim)
-  look_away()
+  @grooming.finish()
   if @verdict is some(earned) and earned.wins_rosette { prizes.award(earned.point) }
 }
 
-pub fn keep_clipping() {
-  @is_finished = false
-  @last_cut = none
-  look_away()
-}
+pub fn keep_clipping() { @grooming.keep_clipping() }

@@ -1,0 +1,133 @@
+// The day's haircuts, and where the scissors are. Other files can change these only by the methods
+// here, so the claims hold whatever the page's handlers do.
+import ./forecast { Forecast }
+import ./trim { Trim }
+import ./verdict { is_short }
+
+pub type Grooming {
+  // Each dog keeps its haircut while another is on the table.
+  pub readonly trims: List<Trim>,
+  pub readonly on_table: Int,
+  // What would happen to the tuft that the scissors are open around.
+  pub readonly preview: Forecast? = none,
+  pub readonly last_cut: Forecast? = none,
+  pub readonly is_finished: Bool = false,
+}
+  claim 0 <= @on_table < @trims.size
+  // A preview is always about the dog on the table, as it is now.
+  claim if @preview is some(preview) {
+    not @is_finished
+      and @trims[@on_table].has(preview.at)
+      and preview.falling == @trims[@on_table].would_fall(preview.at)
+      and preview == Forecast(@trims[@on_table], preview.at)
+  }
+  claim if @last_cut is some(cut) { @trims[@on_table].cuts.last() == cut.at }
+  claim if @is_finished { is_short(@trims[@on_table]) }
+
+pub fn Grooming.new(take trims: List<Trim>, on_table: Int) -> Grooming {
+  require 0 <= on_table < trims.size
+  claim result.trims == trims and result.on_table == on_table and is_at_rest(result)
+
+  Grooming { trims, on_table }
+}
+
+// Nothing is aimed at, reported or being shown off.
+spec fn is_at_rest(grooming: Grooming) -> Bool {
+  grooming.preview is none and grooming.last_cut is none and not grooming.is_finished
+}
+
+// The same dog is on the table, and the others haven't been touched.
+spec fn spares_the_others(before: Grooming, after: Grooming) -> Bool {
+  after.on_table == before.on_table
+    and after.trims.size == before.trims.size
+    and every dog, trim in before.trims { dog == before.on_table or after.trims[dog] == trim }
+}
+
+pub fn Grooming.trim(self) -> read Trim { @trims[@on_table] }
+
+pub fn Grooming.aim_at(edit self, at: Int) {
+  claim identical(self, Grooming { ..old self, preview: @preview })
+  claim if @trim().has(at) and not @is_finished {
+    @preview?.at == at
+  } else {
+    @preview == old @preview
+  }
+
+  if @preview?.at != at and @trim().has(at) and not @is_finished {
+    @preview = Forecast(@trim(), at)
+  }
+}
+
+pub fn Grooming.look_away(edit self) {
+  claim identical(self, Grooming { ..old self, preview: none })
+
+  @preview = none
+}
+
+// Cuts the tuft if its preview is showing, and otherwise aims at it. Returns whether it cut.
+pub fn Grooming.press(edit self, at: Int) -> Bool {
+  claim result == (old @preview?.at == at)
+  claim spares_the_others(old self, self) and @is_finished == old @is_finished
+  claim if result {
+    @trim() == (old @trim()).without(at) and @preview is none and @last_cut == old @preview
+  } else {
+    @trim() == old @trim()
+  }
+
+  // No tuft is lost without having been marked, and none that was marked survives a cut.
+  claim every tuft: Int {
+    was_marked = old @preview is some(shown) and shown.falling.has(tuft)
+    @trim().has(tuft) == (old @trim().has(tuft) and not (result and was_marked))
+  }
+
+  if @preview?.at != at {
+    @aim_at(at)
+    return false
+  }
+
+  @last_cut = @preview.take()
+  @trims[@on_table].clip(at)
+  true
+}
+
+pub fn Grooming.undo(edit self) {
+  claim is_at_rest(self) and spares_the_others(old self, self)
+  claim @trim().story == old @trim().story
+  claim @trim().cuts == (old @trim().cuts)[..max(old @trim().cuts.size - 1, 0)]
+
+  @keep_clipping()
+  @trims[@on_table].undo()
+}
+
+pub fn Grooming.start_over(edit self) {
+  claim is_at_rest(self) and spares_the_others(old self, self)
+  claim @trim().story == old @trim().story and @trim().cuts.is_empty()
+
+  @keep_clipping()
+  @trims[@on_table] = Trim(@trim().story)
+}
+
+pub fn Grooming.call_in(edit self, appointment: Int) {
+  require 0 <= appointment < @trims.size
+  claim @on_table == appointment and @trims == old @trims
+  claim if appointment == old @on_table { identical(self, old self) } else { is_at_rest(self) }
+
+  if appointment == @on_table { return }
+  @keep_clipping()
+  @on_table = appointment
+}
+
+pub fn Grooming.finish(edit self) {
+  claim identical(self, Grooming { ..old self, preview: none, is_finished: is_short(old @trim()) })
+
+  @look_away()
+  @is_finished = is_short(@trim())
+}
+
+pub fn Grooming.keep_clipping(edit self) {
+  claim is_at_rest(self) and @trims == old @trims and @on_table == old @on_table
+
+  @is_finished = false
+  @last_cut = none
+  @look_away()
+}
