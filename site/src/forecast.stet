@@ -25,6 +25,7 @@ pub fn Forecast.new(trim: Trim, at: Int) -> Forecast {
   claim every lean: Lean { result.shifts.has(lean) == is_new(lean, trim, clipped) }
   claim (result.new_point is none) == (point_of(tell(clipped)) == point_of(tell(trim)))
   claim if result.new_point is some(point) { point == point_of(tell(clipped)) }
+  claim never panics
 
   after = trim.without(at)
   point = point_of(tell(after))

@@ -35,9 +35,20 @@ pub fn tell(trim: Trim) -> List<Sentence> {
   claim every place in 0..result.size { is_honest(trim, result, place) }
   claim every it in result { trim.story.incidents[it.at].wordings.has(it.wording) }
   claim every place in 0..result.size { follows_its_cause(trim, result, place) }
+  claim never panics
 
   var tale = List<Sentence>()
-  for at in trim.remaining() { tale.push(next_sentence(trim, tale, at)) }
+  remaining = trim.remaining()
+  for place, at in remaining {
+    invariant tale.map(it => it.at) == remaining[..place]
+
+    // A cause stands and comes earlier, which means that it has been told already.
+    proof if trim.cause_of(at) is some(cause) and remaining.find(cause) is some(earlier) {
+      prove earlier < place and tale[earlier].at == cause
+    }
+
+    tale.push(next_sentence(trim, tale, at))
+  }
 
   tale
 }

@@ -70,6 +70,7 @@ pub fn Trim.chain_behind(self, last: Int) -> List<Lean> {
 // The preview: the incident at `at`, and all that would fall with it.
 pub fn Trim.would_fall(self, at: Int) -> List<Int> {
   claim every other in result { @has(other) }
+  claim never panics
 
   if not @has(at) { return [] }
   after = settle(@story, @cuts + [at])
@@ -97,6 +98,8 @@ pub fn Trim.clip(edit self, at: Int) {
 
 // The haircut as `clip` would leave it.
 pub fn Trim.without(self, at: Int) -> Trim {
+  claim never panics
+
   var after = copy self
   after.clip(at)
   after
