@@ -70,6 +70,7 @@ pub fn Trim.chain_behind(self, last: Int) -> List<Lean> {
 // The preview: the incident at `at`, and all that would fall with it.
 pub fn Trim.would_fall(self, at: Int) -> List<Int> {
   claim every other in result { @has(other) }
+  claim result.has(at) == @has(at)
   claim never panics
 
   if not @has(at) { return [] }

@@ -1,0 +1,209 @@
+// Whole visits, with pointing, tapping, keys and buttons in any order. The page is then
+// compared with a plain account of what it should show.
+import test_tabs { BrowserTab, css, open_tab, role, wait }
+import ./customers
+import ./groomer { effects, has_arrows, line, marked, numbers_in, standing, tuft }
+import ./plain_story { PlainStory, count_linking_words, count_word }
+import ./preview { expect_preview, expect_report }
+
+with test_tabs
+
+type Guest = Int where 0 <= it < 3
+
+// A pick counts round the tufts that are left, so that no step is wasted on one that has gone.
+type Step =
+  | hover(pick: u8)
+  | tap(pick: u8)
+  | tap_twice(pick: u8)
+  | enter(pick: u8)
+  | escape
+  | undo
+  | start_over
+  | call_in(Guest)
+  | finish_or_resume
+  | reload
+
+type Steps = List<Step> where it.size <= 12
+
+type Visit {
+  dogs: List<PlainStory>,
+  guest: Guest,
+  aim: Int? = none,
+  has_report: Bool = false,
+  is_finished: Bool = false,
+}
+
+fn Visit.dog(self) -> PlainStory { @dogs[@guest] }
+
+fn Visit.pick(self, pick: u8) -> Int? {
+  left = @dog().standing()
+  if left.is_empty() or @is_finished { none } else { left[Int(pick) % left.size] }
+}
+
+fn Visit.press(edit self, number: Int) {
+  if @aim == number {
+    @dogs[@guest].clipped.push(number)
+    @aim = none
+    @has_report = true
+  } else {
+    @aim = number
+  }
+}
+
+fn Visit.rest(edit self) { self = Visit { dogs: @dogs, guest: @guest } }
+
+// This moves neither the pointer nor the focus, which would close the scissors by themselves.
+fn touch(tab: BrowserTab, target: Str) { tab.fire_event(target, "click") }
+
+fn Visit.take_step(edit self, tab: BrowserTab, step: Step) {
+  match step {
+    :hover(pick) => {
+      number = @pick(pick) else return
+      tab.hover(tuft(number))
+      @aim = number
+    }
+    :tap(pick) => {
+      number = @pick(pick) else return
+      touch(tab, tuft(number))
+      @press(number)
+    }
+    :tap_twice(pick) => for _ in 0..2 {
+      @take_step(tab, :tap(pick))
+      wait(1s)
+    }
+    :enter(pick) => {
+      number = @pick(pick) else return
+      tab.focus(css(".ramble"))
+      tab.press_in(line(number), "enter")
+      @aim = number
+      @press(number)
+      left = @dog().standing()
+      @aim = left.first_where(it => it > number) else left.last()
+    }
+    :escape => {
+      tab.press("escape")
+      @aim = none
+    }
+    :undo => {
+      tab.press("ctrl+z")
+      _ = @dogs[@guest].clipped.pop()
+      @rest()
+    }
+    :start_over => if not @dog().clipped.is_empty() {
+      touch(tab, "Start over")
+      @dogs[@guest].clipped.clear()
+      @rest()
+    }
+    :call_in(guest) => {
+      touch(tab, role(:tab, customers.all()[guest].owner))
+      if guest != @guest { @rest() }
+      @guest = guest
+    }
+    :finish_or_resume => if @is_finished {
+      touch(tab, "Keep clipping")
+      @rest()
+    } else if @dog().standing().size <= 8 {
+      touch(tab, "Show the owner")
+      @aim = none
+      @is_finished = true
+    }
+    :reload => {
+      tab.reload()
+      for guest in 0..@dogs.size {
+        if guest != @guest { @dogs[guest].clipped.clear() }
+      }
+
+      @aim = none
+      @has_report = false
+    }
+  }
+}
+
+// Each sentence has its own words, after a link to its real cause and no other.
+fn expect_sentences(said: [Text], plain: PlainStory) {
+  lines = plain.lines()
+  expect said.size == lines.size
+  for place, line in lines {
+    lead = said[place].strip_suffix("{line.wording.words}.") else panic("wrong: {said[place]}")
+    match line.cause {
+      none => expect lead == ""
+      some(cause) if lines[place - 1].number == cause =>
+        expect count_word(lead, "so") == 1 and count_word(lead, "because") == 0
+      some(cause) => {
+        expect count_linking_words(lead) == 1
+        expect lead.ends_with("ecause {plain.story.incidents[cause - 1].gist}, ")
+      }
+    }
+  }
+}
+
+// The arrows lead back from the last incident that isn't small talk, all the way to an opening.
+fn chain(plain: PlainStory) -> List<(Int, Int)> {
+  lines = plain.lines()
+  var arrows = List<(Int, Int)>()
+  var number = lines.last_where(it => it.wording.slant != :chatter)?.number else return []
+  while lines.first_where(it => it.number == number)?.cause is some(cause) {
+    arrows.push((cause, number))
+    number = cause
+  }
+
+  arrows
+}
+
+fn Visit.expect_page(self, tab: BrowserTab) {
+  dog = @dog()
+  lines = dog.lines()
+  links = lines.filter(it => it.cause is not none)
+  quoted_links = links.count(it => it.number == @aim)
+  expect count_linking_words(tab.texts(css("body"))[0]) == links.size + quoted_links
+  if @is_finished {
+    expect tab.is_visible("It was {dog.point().label}") and marked(tab) == []
+    expect tab.count(css(".tuft:not(.fallen)")) == lines.size
+    return
+  }
+
+  expect standing(tab) == dog.standing() and numbers_in(tab, ".ramble .puff") == dog.standing()
+  expect tab.is_visible("Sounds like {dog.point().label}") and has_arrows(tab, "chain", chain(dog))
+  expect_sentences(tab.texts(css(".ramble .words")), dog)
+  if @aim is some(number) { return expect_preview(tab, dog, number) }
+
+  expect marked(tab) == [] and tab.count(css(".line-of-story.doomed, .scissors")) == 0
+  if @has_report {
+    var before = copy dog
+    number = before.clipped.pop() else panic("a report follows a cut")
+    expect_report(tab, before, number)
+  } else {
+    expect effects(tab) == [] and tab.count(css(".shifted")) == 0
+  }
+}
+
+// Reading the page back is the slow part, so the first `unread` steps go without.
+fn play(guest: Guest, steps: [Step], unread: Int = 0) -> Visit {
+  var visit = Visit { dogs: customers.all().map(it => PlainStory { story: it.story }), guest }
+  tab = open_tab("/?story={customers.all()[guest].id}")
+  for place, step in steps {
+    visit.take_step(tab, step)
+    wait(1s)
+    if place >= unread { visit.expect_page(tab) }
+  }
+
+  visit
+}
+
+test "the page keeps to the plain account through any visit" (guest: Guest, steps: Steps) {
+  set_time_limit(120s)
+  _ = play(guest, steps, unread: steps.size - 1)
+}
+
+// Generated visits are seldom long enough to finish a tale.
+test "and through a long one that finishes a tale, by every kind of step" {
+  set_time_limit(120s)
+  round: List<Step> = [
+    :tap_twice(0), :hover(3), :undo, :enter(0), :tap(2), :call_in(0), :call_in(1), :call_in(2),
+  ]
+  guest = each(0..3)
+  ending: List<Step> = [:call_in(guest), :finish_or_resume, :reload, :finish_or_resume, :escape]
+  cuts = List.filled(5, Step.tap_twice(0))
+  steps = round + ending + cuts + ending + [:tap(0), :start_over] + cuts + [:finish_or_resume]
+  expect play(guest, steps).is_finished
+}
