@@ -8,10 +8,10 @@ customers, and each story has five endings.
 It's a web page of HTML and SVG, written in Stet. Stet's pages are experimental, and this one has
 been tried only in Chromium.
 
-    stet run --watch    # serves it at http://127.0.0.1:8080, and needs Node 22.15 or later
-    stet prove          # proves the claims
-    stet test           # runs the tests, some of them in Chromium
-    stet release        # writes the site to site/dist
+    stet run --watch      # serves it at http://127.0.0.1:8080, and needs Node 22.15 or later
+    stet prove            # proves the claims
+    stet test --scripts   # runs the tests, some of them in Chromium
+    stet release          # writes the site to site/dist
 
 ## How to play
 
@@ -30,34 +30,64 @@ other two dogs keep theirs until a reload. Rosettes are kept in the browser.
 
 ## The rules that it keeps
 
+The proofs hold for any story and any cuts, and stop where the views begin. None covers what's drawn.
+
 **1. Every remaining event is an opening circumstance, or has a surviving cause earlier in the
-story.** This is proved for any story, after any cuts and undos. So is the converse: nothing is gone
-unless it was clipped or has lost every one of its causes. Which surviving cause it picks, and that
-Undo restores things exactly, are only tested.
+story.**
 
-**2. "Because" and "so" appear only for real causal links.** It's proved that a tale has one sentence
-for each remaining incident, in order; that a sentence is joined on by *so* only if it leans on the
-sentence just before; and that a *because* recalls the very incident that it leans on. The stories'
-own text is of a type that refuses both words, which is checked whenever a story is loaded. The check
-itself, turning a link into its words, and the absence of both words from the rest of the page are
-only tested. Whether a cause makes sense to a reader is the author's judgment.
+- *Proved:* the rule, and its converse, that nothing is gone unless it was clipped or has lost every
+  one of its causes. A story that loads has the causes that its author wrote. An incident leans on
+  the first of them that's left, and is told in that cause's light if it can be. Undo restores the
+  tufts and their causes exactly.
+- *Only tested:* that the three stories load, that the page shows just the remaining tufts and lines,
+  and that the address brings back the same haircut.
 
-**3. Before a cut, the preview marks exactly the tufts that will fall with it.** It's proved that a
-cut removes just the incidents that the preview lists, and brings none back. That the page marks
-those tufts and lines, and cuts nothing without a preview first, is only tested. So is the rest of
-the preview: the new causes and the new point.
+**2. "Because" and "so" appear only for real causal links.**
 
-No proof covers what's drawn. Page tests read back the tufts, dyes, arrows, sentences and rosettes,
-and rules.tests checks all three rules on the page after generated cuts to each story. Another test
-wins each of the fifteen rosettes.
+- *Proved:* a tale has one sentence for each remaining incident, in order. A sentence is joined on by
+  *so* only if it leans on the sentence just before, a *because* recalls the very incident that it
+  leans on, and an opening has no joining words. The check for the two words finds either one, in any
+  case, wherever it has no letter from A to Z beside it.
+- *Checked as the page runs:* the stories and the owners' opinions are Prose, a type that refuses
+  both words. The haircuts' and slants' words are Prose too.
+- *Only tested:* that the stock phrases, such as "So naturally", say the right word, and that the
+  page prints the sentences as they were made. For all other text, a test reads the source, the style
+  sheets and index.html, and allows the words only in comments, tale.stet and prose.stet.
+- *Not checked:* whether a cause makes sense to a reader, which is the author's judgment, and Stet's
+  own notices, apart from the one for full storage. The one for a very old browser says "so", of a
+  real cause.
+
+**3. Before a cut, the preview marks exactly the tufts that will fall with it.**
+
+- *Proved:* a press cuts only if that tuft's preview is open. It then removes just the tufts that the
+  preview lists, brings none back, and leaves the other dogs alone. The preview names every new cause
+  and no others, and the new point if there is one. It's always about the dog on the table as it is
+  now, and Undo, Start over, a change of customer and showing the owner all close it.
+- *Only tested:* that the mouse, a finger and the keys aim at the right tuft, that the page marks and
+  says what the preview lists, and that the marks can be seen.
+
+It's also proved that the owner is shown only a tale of eight tufts or fewer, and that it earns a
+rosette just when it has the tail and one of her endings. Keeping the rosettes, the haircut's name and
+the wording of her opinion are only tested.
+
+### The tests
+
+- preview.tests and visit.tests compare the page with plain_story.tests, a slow account of a haircut
+  that shares no code with the rules. One tries every tuft of every unclipped story. The other makes
+  generated visits, and reads back the tufts, sentences, arrows, preview and report.
+- rules.tests checks the three rules on the page after generated cuts, and source.tests reads the source.
+- test/red_preview.mjs looks at the built site's pixels in Chromium, at desktop size, in dark mode and
+  as a phone. For four cuts, the outlines, numbers and lines that turn red have to be the ones that
+  then fall. It needs `--scripts`. The colors of the dyes and arrows are checked only by class.
+- Other tests work each control, and win each of the fifteen rosettes.
 
 ## Where things are
 
-Everything is in site/src, and the styles are in site/styles.
+The code and its tests are in site/src, the styles are in site/styles, and the script is in test/.
 
 | | |
 |-|-|
-| The rules, which have no vars or views | prose, slant, story, footing, trim, tale, forecast, verdict, haircut, bookmark |
+| The rules, which have no vars or views | prose, slant, story, footing, trim, tale, forecast, verdict, grooming, haircut, bookmark |
 | The stories | customer, customers and customers/ |
 | The state | salon, prizes |
 | The picture | scene, owner, poodle, tufts, threads, with coat and fluff for the geometry |
