@@ -48,8 +48,9 @@ story.**
   *so* only if it leans on the sentence just before, a *because* recalls the very incident that it
   leans on, and an opening has no joining words. The check for the two words finds either one, in any
   case, wherever it has no letter from A to Z beside it.
-- *Checked as the page runs:* the stories and the owners' opinions are Prose, a type that refuses
-  both words. The haircuts' and slants' words are Prose too.
+- *Checked by a type:* the stories, the owners' opinions and the haircuts' and slants' words are
+  Prose, which refuses both words. The compiler checks text that's written out, and text that's
+  pieced together is checked as the page runs.
 - *Only tested:* that the stock phrases, such as "So naturally", say the right word, and that the
   page prints the sentences as they were made. For all other text, a test reads the source, the style
   sheets and index.html, and allows the words only in comments, tale.stet and prose.stet.
