@@ -4,12 +4,16 @@ import ./forecast { Forecast }
 import ./trim { Trim }
 import ./verdict { is_short }
 
+// What the scissors are aimed with. A pointer is a mouse, a finger or a pen.
+pub type Hand = pointer | keyboard
+
 pub type Grooming {
   // Each dog keeps its haircut while another is on the table.
   pub readonly trims: List<Trim>,
   pub readonly on_table: Int,
   // What would happen to the tuft that the scissors are open around.
   pub readonly preview: Forecast? = none,
+  pub readonly aimed_by: Hand = :pointer,
   pub readonly last_cut: Forecast? = none,
   pub readonly is_finished: Bool = false,
 }
@@ -45,17 +49,25 @@ spec fn spares_the_others(before: Grooming, after: Grooming) -> Bool {
 
 pub fn Grooming.trim(self) -> read Trim { @trims[@on_table] }
 
-pub fn Grooming.aim_at(edit self, at: Int) {
-  claim identical(self, Grooming { ..old self, preview: @preview })
+pub fn Grooming.aim_at(edit self, at: Int, hand: Hand) {
+  claim identical(self, Grooming { ..old self, preview: @preview, aimed_by: @aimed_by })
   claim if @trim().has(at) and not @is_finished {
-    @preview?.at == at
+    @preview?.at == at and @aimed_by == hand
   } else {
-    @preview == old @preview
+    identical(self, old self)
   }
 
-  if @preview?.at != at and @trim().has(at) and not @is_finished {
-    @preview = Forecast(@trim(), at)
-  }
+  if not @trim().has(at) or @is_finished { return }
+  if @preview?.at != at { @preview = Forecast(@trim(), at) }
+  @aimed_by = hand
+}
+
+// A hand that moves off a tuft closes the preview, unless another hand has aimed since.
+pub fn Grooming.withdraw(edit self, hand: Hand) {
+  claim identical(self, Grooming { ..old self, preview: @preview })
+  claim if hand == @aimed_by { @preview is none } else { @preview == old @preview }
+
+  if hand == @aimed_by { @look_away() }
 }
 
 pub fn Grooming.look_away(edit self) {
@@ -65,13 +77,17 @@ pub fn Grooming.look_away(edit self) {
 }
 
 // Cuts the tuft if its preview is showing, and otherwise aims at it. Returns whether it cut.
-pub fn Grooming.press(edit self, at: Int) -> Bool {
+pub fn Grooming.press(edit self, at: Int, hand: Hand) -> Bool {
   claim result == (old @preview?.at == at)
   claim spares_the_others(old self, self) and @is_finished == old @is_finished
   claim if result {
     @trim() == (old @trim()).without(at) and @preview is none and @last_cut == old @preview
   } else {
     @trim() == old @trim()
+  }
+
+  claim if not result and @trim().has(at) and not @is_finished {
+    @preview?.at == at and @aimed_by == hand
   }
 
   // No tuft is lost without having been marked, and none that was marked survives a cut.
@@ -81,7 +97,7 @@ pub fn Grooming.press(edit self, at: Int) -> Bool {
   }
 
   if @preview?.at != at {
-    @aim_at(at)
+    @aim_at(at, hand)
     return false
   }
 

@@ -29,6 +29,14 @@ test "Snip cuts what a tap has previewed, and a tap on the wall thinks better of
   expect standing(tab)[..2] == [3, 4] and standing(tab).size == 18
 }
 
+test "Snip cuts what a tap has previewed, though a keyboard left the focus on another line" {
+  tab = open_phone("/")
+  tab.focus(line(3))
+  tab.tap(line(1))
+  tab.tap("Snip")
+  expect standing(tab)[..2] == [3, 4]
+}
+
 test "a finger that slides over the coat aims at nothing" {
   tab = open_phone("/")
   tab.finger_down(tuft(10), 20.0, 20.0)

@@ -1,4 +1,5 @@
 // The story as it stands, with a line for each tuft. A line can be clipped just as its tuft can.
+import ./grooming { Hand }
 import ./salon
 import ./tale { Sentence }
 
@@ -25,9 +26,9 @@ view Line(sentence: Sentence) {
     on.pointermove={salon.point_at(@at, event)}
     on.pointerleave={salon.point_away(event)}
     on.mousedown={event.prevent_default()}
-    on.focus={salon.aim_at(@at)}
-    on.blur={salon.look_away()}
-    on.click={press(@at, is_by_key: event.click_count == 0)}
+    on.focus={salon.aim_at(@at, :keyboard)}
+    on.blur={salon.withdraw(:keyboard)}
+    on.click={press(@at, if event.click_count == 0 { :keyboard } else { :pointer })}
   >
     <span class="puff">"{@at + 1}"</span>
     <span>
@@ -38,9 +39,9 @@ view Line(sentence: Sentence) {
 }
 
 // When a key has clipped a line, the focus goes on to the nearest one that's left.
-fn press(at: Int, is_by_key: Bool = false) {
-  salon.press(at)
-  if not is_by_key or salon.trim.has(at) { return }
+fn press(at: Int, hand: Hand) {
+  salon.press(at, hand)
+  if hand != :keyboard or salon.trim.has(at) { return }
   left = salon.trim.remaining()
   next = left.first_where(other => other > at) else left.last() else return
   Window.focus("line-{next}")

@@ -3,7 +3,7 @@ import router
 import ./bookmark { read_cuts, write_cuts }
 import ./customer { Customer }
 import ./customers
-import ./grooming { Grooming }
+import ./grooming { Grooming, Hand }
 import ./haircut { haircut_of }
 import ./prizes
 import ./tale { point_of, tell }
@@ -55,25 +55,28 @@ task keep_address {
 
 pub fn is_doomed(at: Int) -> Bool { @preview?.falling.has(at) else false }
 
-pub fn aim_at(at: Int) { @grooming.aim_at(at) }
+pub fn aim_at(at: Int, hand: Hand) { @grooming.aim_at(at, hand) }
+
+pub fn withdraw(hand: Hand) { @grooming.withdraw(hand) }
 
 pub fn look_away() { @grooming.look_away() }
 
 // Only a mouse aims by pointing. A finger or a pen leaves as each tap ends, and would lose its aim.
 pub fn point_at(at: Int, event: PointerEvent) {
-  if is_mouse(event) { aim_at(at) }
+  if is_mouse(event) { aim_at(at, :pointer) }
 }
 
 pub fn point_away(event: PointerEvent) {
-  if is_mouse(event) { look_away() }
+  if is_mouse(event) { withdraw(:pointer) }
 }
 
 fn is_mouse(event: PointerEvent) -> Bool { not event.touch and not event.pen }
 
 // Nothing is cut until its preview has been shown. A mouse or the focus has aimed already, and a
 // finger aims with its first tap.
-pub fn press(at: Int) {
-  if reopen_scissors.running { aim_at(at) } else if @grooming.press(at) { reopen_scissors() }
+pub fn press(at: Int, hand: Hand) {
+  if reopen_scissors.running { return aim_at(at, hand) }
+  if @grooming.press(at, hand) { reopen_scissors() }
 }
 
 // A cut slides another line under the pointer, and a double click mustn't clip that one too.

@@ -54,7 +54,7 @@ view Preview(preview: Forecast) {
         <li class="turn dye-{point.dye.name}">"Turns it into {point.label}"</li>
       }
     </ul>
-    <button class="primary small for-touch" on.click={salon.press(preview.at)}>
+    <button class="primary small for-touch" on.click={salon.press(preview.at, :pointer)}>
       <Icon name={icons.scissors}/>"Snip"
     </button>
   </div>

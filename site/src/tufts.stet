@@ -38,7 +38,7 @@ view Tuft(at: Int, spot: Spot, dye: Dye) {
     on.pointerleave={salon.point_away(event)}
     on.click={
       event.stop_propagation()
-      salon.press(at)
+      salon.press(at, :pointer)
     }
   >
     <g class="fluff">
