@@ -1,5 +1,5 @@
 // The mouse, the keyboard and a finger share one pair of scissors.
-import test_tabs { css, open_tab }
+import test_tabs { css, open_tab, wait }
 import ./groomer { clip, line, marked, numbers_in, standing, tuft }
 
 with test_tabs
@@ -17,6 +17,18 @@ test "one click clips a tuft, though a line had the focus" {
   tab.focus(line(each(3, 10)))
   clip(tab, [10])
   expect standing(tab).size == 18
+}
+
+// Voice control and screen readers move the pointer or the focus, and click in the same instant.
+test "a press that comes with its own aim only shows the preview" {
+  is_by_key = each(false, true)
+  tab = open_tab("/")
+  for left in [20, 18] {
+    if is_by_key { tab.press_in(line(1), "enter") } else { tab.click(tuft(1)) }
+    expect standing(tab).size == left
+    if left == 20 { expect marked(tab) == [1, 2] }
+    wait(100ms)
+  }
 }
 
 // A few tufts are enough, and the mouse and the focus then often meet on one.
