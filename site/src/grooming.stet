@@ -14,6 +14,7 @@ pub type Grooming {
   // What would happen to the tuft that the scissors are open around.
   pub readonly preview: Forecast? = none,
   pub readonly aimed_by: Hand = :pointer,
+  pub readonly previewed_since: MonotonicTime = MonotonicTime.distant_past(),
   pub readonly last_cut: Forecast? = none,
   pub readonly is_finished: Bool = false,
 }
@@ -47,10 +48,24 @@ spec fn spares_the_others(before: Grooming, after: Grooming) -> Bool {
     and every dog, trim in before.trims { dog == before.on_table or after.trims[dog] == trim }
 }
 
+// A preview's time runs from when it opens, and aiming at the same tuft again doesn't restart it.
+spec fn is_timed(before: Grooming, after: Grooming, now: MonotonicTime) -> Bool {
+  preview = after.preview else return true
+  after.previewed_since
+    == if before.preview?.at == preview.at { before.previewed_since } else { now }
+}
+
 pub fn Grooming.trim(self) -> read Trim { @trims[@on_table] }
 
-pub fn Grooming.aim_at(edit self, at: Int, hand: Hand) {
-  claim identical(self, Grooming { ..old self, preview: @preview, aimed_by: @aimed_by })
+pub fn Grooming.aim_at(edit self, at: Int, hand: Hand, now: MonotonicTime) {
+  claim identical(self, Grooming {
+    ..old self,
+    preview: @preview,
+    aimed_by: @aimed_by,
+    previewed_since: @previewed_since,
+  })
+
+  claim is_timed(old self, self, now)
   claim if @trim().has(at) and not @is_finished {
     @preview?.at == at and @aimed_by == hand
   } else {
@@ -58,7 +73,11 @@ pub fn Grooming.aim_at(edit self, at: Int, hand: Hand) {
   }
 
   if not @trim().has(at) or @is_finished { return }
-  if @preview?.at != at { @preview = Forecast(@trim(), at) }
+  if @preview?.at != at {
+    @preview = Forecast(@trim(), at)
+    @previewed_since = now
+  }
+
   @aimed_by = hand
 }
 
@@ -77,8 +96,9 @@ pub fn Grooming.look_away(edit self) {
 }
 
 // Cuts the tuft if its preview is showing, and otherwise aims at it. Returns whether it cut.
-pub fn Grooming.press(edit self, at: Int, hand: Hand) -> Bool {
-  claim result == (old @preview?.at == at)
+pub fn Grooming.press(edit self, at: Int, hand: Hand, now: MonotonicTime) -> Bool {
+  claim result == (old @preview?.at == at and now - old @previewed_since >= 100ms)
+  claim is_timed(old self, self, now)
   claim spares_the_others(old self, self) and @is_finished == old @is_finished
   claim if result {
     @trim() == (old @trim()).without(at) and @preview is none and @last_cut == old @preview
@@ -97,7 +117,7 @@ pub fn Grooming.press(edit self, at: Int, hand: Hand) -> Bool {
   }
 
   if @preview?.at != at {
-    @aim_at(at, hand)
+    @aim_at(at, hand, now)
     return false
   }
 

@@ -55,7 +55,7 @@ task keep_address {
 
 pub fn is_doomed(at: Int) -> Bool { @preview?.falling.has(at) else false }
 
-pub fn aim_at(at: Int, hand: Hand) { @grooming.aim_at(at, hand) }
+pub fn aim_at(at: Int, hand: Hand) { @grooming.aim_at(at, hand, Clock.monotonic()) }
 
 pub fn withdraw(hand: Hand) { @grooming.withdraw(hand) }
 
@@ -76,7 +76,7 @@ fn is_mouse(event: PointerEvent) -> Bool { not event.touch and not event.pen }
 // finger aims with its first tap.
 pub fn press(at: Int, hand: Hand) {
   if reopen_scissors.running { return aim_at(at, hand) }
-  if @grooming.press(at, hand) { reopen_scissors() }
+  if @grooming.press(at, hand, Clock.monotonic()) { reopen_scissors() }
 }
 
 // A cut slides another line under the pointer, and a double click mustn't clip that one too.
