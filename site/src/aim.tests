@@ -1,6 +1,6 @@
 // The mouse, the keyboard and a finger share one pair of scissors.
-import test_tabs { css, open_tab, wait }
-import ./groomer { clip, line, marked, numbers_in, standing, tuft }
+import test_tabs { css, open_tab }
+import ./groomer { clip, glance, line, marked, numbers_in, standing, tuft }
 
 with test_tabs
 
@@ -27,7 +27,7 @@ test "a press that comes with its own aim only shows the preview" {
     if is_by_key { tab.press_in(line(1), "enter") } else { tab.click(tuft(1)) }
     expect standing(tab).size == left
     if left == 20 { expect marked(tab) == [1, 2] }
-    wait(100ms)
+    glance()
   }
 }
 

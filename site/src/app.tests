@@ -1,5 +1,5 @@
 import test_tabs { css, open_tab, wait }
-import ./groomer { clip, effects, line, marked, numbers_in, standing, tuft }
+import ./groomer { clip, effects, glance, line, marked, numbers_in, standing, tuft }
 
 with test_tabs
 
@@ -49,6 +49,7 @@ test "a finger previews with one tap, and cuts with another" {
   tab.tap(tuft(4))
   tab.tap(target)
   expect marked(tab) == [1, 2] and standing(tab).size == 20
+  glance()
   tab.tap(target)
   expect standing(tab).size == 18
 }
@@ -57,6 +58,7 @@ test "the keyboard previews, clips, goes on to the next line and undoes" {
   tab = open_tab("/")
   tab.focus(line(1))
   expect marked(tab) == [1, 2]
+  glance()
   tab.press("enter")
   expect tab.is_focused(line(3)) and marked(tab) == [3] and standing(tab).size == 18
   tab.press("escape")
@@ -67,7 +69,11 @@ test "the keyboard previews, clips, goes on to the next line and undoes" {
 
 test "a second click that comes at once cuts nothing more" {
   tab = open_tab("/")
+  tab.hover(line(11))
+  glance()
   tab.click(line(11))
+  tab.hover(line(12))
+  glance()
   tab.click(line(12))
   expect standing(tab).size == 19
   wait(1s)

@@ -6,9 +6,13 @@ pub fn tuft(number: Int) -> Text { css(".tuft[data-tuft='{number}']") }
 
 pub fn line(number: Int) -> Text { css("[data-line='{number}']") }
 
+// Nothing can be cut until its preview has been up for this long.
+pub fn glance() { wait(100ms) }
+
 pub fn clip(tab: BrowserTab, numbers: [Int]) {
   for number in numbers {
     tab.hover(tuft(number))
+    glance()
     tab.click(tuft(number))
     wait(1s)
   }

@@ -4,6 +4,10 @@ import ./forecast { Forecast }
 import ./trim { Trim }
 import ./verdict { is_short }
 
+// How long a preview has to show before its cut. Anything quicker is one gesture that both aims and
+// presses, as a click by voice control does.
+const glance = 100ms
+
 // What the scissors are aimed with. A pointer is a mouse, a finger or a pen.
 pub type Hand = pointer | keyboard
 
@@ -95,7 +99,7 @@ pub fn Grooming.look_away(edit self) {
   @preview = none
 }
 
-// Cuts the tuft if its preview is showing, and otherwise aims at it. Returns whether it cut.
+// Cuts the tuft if its preview has been showing, and otherwise aims at it. Returns whether it cut.
 pub fn Grooming.press(edit self, at: Int, hand: Hand, now: MonotonicTime) -> Bool {
   claim result == (old @preview?.at == at and now - old @previewed_since >= 100ms)
   claim is_timed(old self, self, now)
@@ -116,7 +120,7 @@ pub fn Grooming.press(edit self, at: Int, hand: Hand, now: MonotonicTime) -> Boo
     @trim().has(tuft) == (old @trim().has(tuft) and not (result and was_marked))
   }
 
-  if @preview?.at != at {
+  if @preview?.at != at or now - @previewed_since < glance {
     @aim_at(at, hand, now)
     return false
   }

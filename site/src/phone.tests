@@ -1,5 +1,5 @@
 import test_tabs { BrowserTab, css, open_blank_tab }
-import ./groomer { line, marked, standing, tuft }
+import ./groomer { glance, line, marked, standing, tuft }
 
 with test_tabs
 
@@ -25,6 +25,7 @@ test "Snip cuts what a tap has previewed, and a tap on the wall thinks better of
   tab.tap(css(".speech"))
   expect marked(tab) == [] and not tab.is_visible("Snip")
   tab.tap(line(1))
+  glance()
   tab.tap("Snip")
   expect standing(tab)[..2] == [3, 4] and standing(tab).size == 18
 }
@@ -33,6 +34,7 @@ test "Snip cuts what a tap has previewed, though a keyboard left the focus on an
   tab = open_phone("/")
   tab.focus(line(3))
   tab.tap(line(1))
+  glance()
   tab.tap("Snip")
   expect standing(tab)[..2] == [3, 4]
 }

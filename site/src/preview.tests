@@ -1,7 +1,7 @@
 // All that a preview says, for every tuft, against the plain account of what its cut would do.
 import test_tabs { BrowserTab, css, open_tab }
 import ./customers
-import ./groomer { clip, effects, has_arrows, marked, numbers_in, standing, tuft }
+import ./groomer { clip, effects, glance, has_arrows, marked, numbers_in, standing, tuft }
 import ./plain_story { PlainStory }
 
 with test_tabs
@@ -76,6 +76,7 @@ test "a preview doesn't outlive the haircut that it was for" {
   tab = open_tab("/?story=goose&cuts=2-3-4-6")
   touch(tab, 15)
   expect marked(tab).has(15)
+  glance()
   tab.click(change)
   if change == "Show the owner" { tab.click("Keep clipping") }
   expect marked(tab) == [] and tab.count(css(".scissors, .quoted, .shifts")) == 0

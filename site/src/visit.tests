@@ -2,7 +2,7 @@
 // compared with a plain account of what it should show.
 import test_tabs { BrowserTab, css, open_tab, role, wait }
 import ./customers
-import ./groomer { effects, has_arrows, line, marked, numbers_in, standing, tuft }
+import ./groomer { effects, glance, has_arrows, line, marked, numbers_in, standing, tuft }
 import ./plain_story { PlainStory, count_linking_words, count_word }
 import ./preview { expect_preview, expect_report }
 
@@ -74,7 +74,9 @@ fn Visit.take_step(edit self, tab: BrowserTab, step: Step) {
     :enter(pick) => {
       number = @pick(pick) else return
       tab.focus(css(".ramble"))
-      tab.press_in(line(number), "enter")
+      tab.focus(line(number))
+      glance()
+      tab.press("enter")
       @aim = number
       @press(number)
       left = @dog().standing()
