@@ -4,6 +4,7 @@
 import assert from "node:assert/strict"
 import { setTimeout as sleep } from "node:timers/promises"
 import { withTab } from "./chromium.mjs"
+import { holdStill, lineNumbers, open, touchTuft, until, untilAimedAt, useScreen } from "./groomer.mjs"
 
 // Each cut is an address and the tuft to clip there. The second takes all that's left of the coat.
 const screens = [
@@ -15,26 +16,7 @@ const screens = [
   { name: "phone", width: 360, height: 740, scheme: "light", isTouch: true, cuts: [["/?story=ferry&cuts=1-3", 4]] },
 ]
 
-// These run in the page.
-
-function lineNumbers() {
-  return [...document.querySelectorAll("[data-line]")].map(line => Number(line.dataset.line))
-}
-
-function middleOfNumber(number) {
-  const label = [...document.querySelectorAll(".tuft-number")].find(it => it.textContent == number)
-  const box = label.getBoundingClientRect()
-  return { x: box.x + box.width / 2, y: box.y + box.height / 2 }
-}
-
-// Takes each transition to its end, and stops what would tremble for ever.
-async function holdStill() {
-  await new Promise(done => requestAnimationFrame(() => requestAnimationFrame(done)))
-  for (const animation of document.getAnimations()) {
-    if (animation.effect.getComputedTiming().endTime === Infinity) animation.cancel()
-    else animation.finish()
-  }
-}
+// This runs in the page.
 
 // The share of each part that's red in the screenshot. A line that's scrolled away or covered is
 // left out.
@@ -107,40 +89,6 @@ function expectRed(found, numbers, when) {
   assert.deepEqual(found, expected, `${when}, [${numbers}] should be red, but saw ${JSON.stringify(found)}`)
 }
 
-async function until(condition, what) {
-  for (let tries = 0; !await condition(); tries++) {
-    assert(tries < 400, `gave up waiting for ${what}`)
-    await sleep(50)
-  }
-}
-
-async function open(tab, address) {
-  await tab.send("Input.dispatchMouseEvent", { type: "mouseMoved", x: 1, y: 1 })
-  await tab.run(() => document.body.replaceChildren())
-  await tab.visit(address)
-  await until(async () => (await tab.run(lineNumbers).catch(() => [])).length > 0, "the page")
-  await tab.run(holdStill)
-}
-
-// A mouse points and then clicks, and a finger taps twice. Both go for the number that the tuft wears.
-async function touchTuft(tab, screen, number, isCut) {
-  const point = await tab.run(middleOfNumber, number)
-  if (screen.isTouch) {
-    await tab.send("Input.dispatchTouchEvent", { type: "touchStart", touchPoints: [point] })
-    await tab.send("Input.dispatchTouchEvent", { type: "touchEnd", touchPoints: [] })
-    return
-  }
-
-  for (const type of isCut ? ["mousePressed", "mouseReleased"] : ["mouseMoved"]) {
-    await tab.send("Input.dispatchMouseEvent", { type, ...point, button: isCut ? "left" : "none", clickCount: 1 })
-  }
-}
-
-function untilAimedAt(tab, number) {
-  const quoted = () => document.querySelector(".quoted .puff")?.textContent
-  return until(async () => await tab.run(quoted) == number, `the preview of ${number}`)
-}
-
 // Tufts overlap, and none may lie over another's number.
 async function checkAims(tab, screen) {
   await open(tab, "/")
@@ -167,10 +115,7 @@ async function checkCut(tab, screen, address, number) {
 
 await withTab(async tab => {
   for (const screen of screens) {
-    const { width, height, scheme, isTouch = false } = screen
-    await tab.send("Emulation.setDeviceMetricsOverride", { width, height, deviceScaleFactor: 1, mobile: isTouch })
-    await tab.send("Emulation.setTouchEmulationEnabled", { enabled: isTouch })
-    await tab.send("Emulation.setEmulatedMedia", { features: [{ name: "prefers-color-scheme", value: scheme }] })
+    await useScreen(tab, screen)
     await checkAims(tab, screen)
     for (const [address, number] of screen.cuts) await checkCut(tab, screen, address, number)
   }

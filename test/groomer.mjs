@@ -1,0 +1,67 @@
+// What the scripts do to the page, and read from it. Tufts go by the numbers that they wear.
+import assert from "node:assert/strict"
+import { setTimeout as sleep } from "node:timers/promises"
+
+// These run in the page.
+
+export function lineNumbers() {
+  return [...document.querySelectorAll("[data-line]")].map(line => Number(line.dataset.line))
+}
+
+export function middleOfNumber(number) {
+  const label = [...document.querySelectorAll(".tuft-number")].find(it => it.textContent == number)
+  const box = label.getBoundingClientRect()
+  return { x: box.x + box.width / 2, y: box.y + box.height / 2 }
+}
+
+// Takes each transition to its end, and stops what would tremble for ever.
+export async function holdStill() {
+  await new Promise(done => requestAnimationFrame(() => requestAnimationFrame(done)))
+  for (const animation of document.getAnimations()) {
+    if (animation.effect.getComputedTiming().endTime === Infinity) animation.cancel()
+    else animation.finish()
+  }
+}
+
+// These run here.
+
+export async function useScreen(tab, screen) {
+  const { width, height, scheme, isTouch = false } = screen
+  await tab.send("Emulation.setDeviceMetricsOverride", { width, height, deviceScaleFactor: 1, mobile: isTouch })
+  await tab.send("Emulation.setTouchEmulationEnabled", { enabled: isTouch })
+  await tab.send("Emulation.setEmulatedMedia", { features: [{ name: "prefers-color-scheme", value: scheme }] })
+}
+
+export async function until(condition, what) {
+  for (let tries = 0; !await condition(); tries++) {
+    assert(tries < 400, `gave up waiting for ${what}`)
+    await sleep(50)
+  }
+}
+
+export async function open(tab, address) {
+  await tab.send("Input.dispatchMouseEvent", { type: "mouseMoved", x: 1, y: 1 })
+  await tab.run(() => document.body.replaceChildren())
+  await tab.visit(address)
+  await until(async () => (await tab.run(lineNumbers).catch(() => [])).length > 0, "the page")
+  await tab.run(holdStill)
+}
+
+// A mouse points and then clicks, and a finger taps twice. Both go for the number that the tuft wears.
+export async function touchTuft(tab, screen, number, isCut) {
+  const point = await tab.run(middleOfNumber, number)
+  if (screen.isTouch) {
+    await tab.send("Input.dispatchTouchEvent", { type: "touchStart", touchPoints: [point] })
+    await tab.send("Input.dispatchTouchEvent", { type: "touchEnd", touchPoints: [] })
+    return
+  }
+
+  for (const type of isCut ? ["mousePressed", "mouseReleased"] : ["mouseMoved"]) {
+    await tab.send("Input.dispatchMouseEvent", { type, ...point, button: isCut ? "left" : "none", clickCount: 1 })
+  }
+}
+
+export function untilAimedAt(tab, number) {
+  const quoted = () => document.querySelector(".quoted .puff")?.textContent
+  return until(async () => await tab.run(quoted) == number, `the preview of ${number}`)
+}
