@@ -113,6 +113,15 @@ test "a haircut outlasts a reload, and can still be undone" {
   expect tab.is_visible("Sounds like an escape")
 }
 
+test "the haircut of a dog that's waiting outlasts a reload too" {
+  tab = open_tab("/")
+  clip(tab, [1])
+  tab.click("Miss Adeyemi")
+  tab.reload()
+  tab.click("Mrs. Pargeter")
+  expect tab.is_visible("Sounds like a theft") and standing(tab).size == 18
+}
+
 test "an address that names no story opens the first, uncut" {
   tab = open_tab("/?story=cat&cuts=1")
   expect tab.is_visible("The Business with the Goose") and standing(tab).size == 20
