@@ -111,10 +111,6 @@ fn Visit.take_step(edit self, tab: BrowserTab, step: Step) {
     }
     :reload => {
       tab.reload()
-      for guest in 0..@dogs.size {
-        if guest != @guest { @dogs[guest].clipped.clear() }
-      }
-
       @aim = none
       @has_report = false
     }
@@ -195,6 +191,15 @@ fn play(guest: Guest, steps: [Step], unread: Int = 0) -> Visit {
 test "the page keeps to the plain account through any visit" (guest: Guest, steps: Steps) {
   set_time_limit(120s)
   _ = play(guest, steps, unread: steps.size - 1)
+}
+
+type Cuts = List<(Guest, u8)> where it.size <= 4
+
+test "a reload loses no cut to any dog" (cuts: Cuts, last: Guest) {
+  set_time_limit(120s)
+  clipping: List<Step> = cuts.flat_map(((guest, pick)) => [Step.call_in(guest), :tap_twice(pick)])
+  steps = clipping + [:call_in(last), :reload]
+  _ = play(0, steps + [:call_in(0), :call_in(1), :call_in(2)], unread: steps.size)
 }
 
 // Generated visits are seldom long enough to finish a tale.
