@@ -1,8 +1,28 @@
 // A haircut as it's written in the page's address: the tufts that were cut, in order, as "1-4-12".
+import ./customer { Customer }
+import ./grooming { Grooming }
 import ./story { Story }
 import ./trim { Trim }
 
-pub fn write_cuts(trim: Trim) -> Text { trim.cuts.map(at => "{at + 1}").join("-") }
+pub fn link_to(customer: Customer, trim: Trim, is_finished: Bool) -> Text {
+  var link = "/?story={customer.id}"
+  if not trim.cuts.is_empty() { link += "&cuts={write_cuts(trim)}" }
+  if is_finished { link += "&finished=yes" }
+  link
+}
+
+// The cuts of each dog that isn't on the table, under its story's id, as in "&goose=1-4".
+pub fn waiting_cuts(customers: [Customer], grooming: Grooming) -> Text {
+  var query = ""
+  for dog, trim in grooming.trims {
+    if dog == grooming.on_table or trim.cuts.is_empty() { continue }
+    query += "&{customers[dog].id}={write_cuts(trim)}"
+  }
+
+  query
+}
+
+fn write_cuts(trim: Trim) -> Text { trim.cuts.map(at => "{at + 1}").join("-") }
 
 // Anyone can edit an address, so the cuts are made afresh, and any that make no sense are skipped.
 pub fn read_cuts(story: Story, cuts: Str) -> Trim {

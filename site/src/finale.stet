@@ -1,7 +1,6 @@
 // The sheet beside the dog once it's finished: the short tale, to read and to pass on.
 import browser
 import icons { Icon }
-import router
 import widgets/toasts
 import ./salon
 import ./shelf { Shelf }
@@ -35,7 +34,7 @@ fn keep_clipping() {
 
 fn copy_tale(verdict: Verdict) {
   opinion = "{salon.customer.owner}: “{verdict.opinion.join(" ")}”"
-  parts: List<Text> = [verdict.title, salon.tale_text, opinion, window.origin + router.url]
+  parts: List<Text> = [verdict.title, salon.tale_text, opinion, window.origin + salon.link]
   if await Clipboard.write(parts.filter(part => not part.is_empty()).join("\n\n")) {
     toasts.show("Copied, with a link to this very dog.", kind: :success)
   } else {

@@ -55,6 +55,7 @@ test "undoing from the finish goes back to the worksheet" {
 
 test "the copied tale has a link that shows a friend the same dog, but wins her nothing" {
   tab = open_tab("/")
+  clip(tab, [1])
   tab.click("Miss Adeyemi")
   clip(tab, [2, 4, 6, 10])
   tab.click("Show the owner")
@@ -66,7 +67,9 @@ test "the copied tale has a link that shows a friend the same dog, but wins her 
   expect opinion.starts_with("Miss Adeyemi: “It was science!")
   expect link.starts_with("http") and link.ends_with("/?story=marrow&cuts=2-4-6-10&finished=yes")
 
-  friend = open_tab(tab.address(), browser: "friend")
+  expect tab.address() == "/?story=marrow&cuts=2-4-6-10&finished=yes&goose=1"
+
+  friend = open_tab("/?{link.cut('?').1 else ""}", browser: "friend")
   expect friend.texts(css(".tale")) == [tale] and friend.count(css(".shelf .won")) == 0
 }
 

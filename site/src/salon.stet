@@ -1,6 +1,6 @@
 // The page's state: whose dog is on the table, and how far the haircut has got.
 import router
-import ./bookmark { read_cuts, write_cuts }
+import ./bookmark { link_to, read_cuts, waiting_cuts }
 import ./customer { Customer }
 import ./customers
 import ./grooming { Grooming, Hand }
@@ -36,21 +36,20 @@ fn first_grooming(visitors: [Customer]) -> Grooming {
 fn is_in_address(visitor: Customer) -> Bool { router.query("story") == visitor.id }
 
 fn first_trim(visitor: Customer) -> Trim {
-  if not is_in_address(visitor) { return Trim(visitor.story) }
-  read_cuts(visitor.story, router.query("cuts") else "")
+  cuts = router.query(if is_in_address(visitor) { "cuts" } else { visitor.id })
+  read_cuts(visitor.story, cuts else "")
 }
 
-// The address follows the haircut, so that it outlasts a reload and can be sent to a friend.
-task keep_address {
-  restart on @on_table, @trim.cuts, @is_finished
+// This is what a friend is sent. The page's own address has the waiting dogs too.
+pub live link = link_to(@customer, @trim, @is_finished)
+live address = @link + waiting_cuts(@appointments, @grooming)
 
-  if @trim.cuts.is_empty() {
-    router.replace("?story={@customer.id}")
-  } else if @is_finished {
-    router.replace("?story={@customer.id}&cuts={write_cuts(@trim)}&finished=yes")
-  } else {
-    router.replace("?story={@customer.id}&cuts={write_cuts(@trim)}")
-  }
+// The address follows the haircuts, so that they outlast a reload. Back can put an older one there.
+task keep_address {
+  restart on @address, router.url
+
+  if router.url == @address { return }
+  router.replace(Href.on_this_site(@address) else panic("a link starts with a slash"))
 }
 
 pub fn is_doomed(at: Int) -> Bool { @preview?.falling.has(at) else false }
