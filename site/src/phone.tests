@@ -39,6 +39,12 @@ test "Snip cuts what a tap has previewed, though a keyboard left the focus on an
   expect standing(tab)[..2] == [3, 4]
 }
 
+test "showing the owner shows what she says" {
+  tab = open_phone("/?story=marrow&cuts=2-4-6-10")
+  tab.tap("Show the owner")
+  expect tab.bounding_box(css(".speech")).y >= 0.0
+}
+
 test "a finger that slides over the coat aims at nothing" {
   tab = open_phone("/")
   tab.finger_down(tuft(10), 20.0, 20.0)
