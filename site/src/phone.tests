@@ -39,10 +39,17 @@ test "Snip cuts what a tap has previewed, though a keyboard left the focus on an
   expect standing(tab)[..2] == [3, 4]
 }
 
-test "showing the owner shows what she says" {
-  tab = open_phone("/?story=marrow&cuts=2-4-6-10")
+test "showing the owner shows all that she says, on any screen and from any line of the story" {
+  set_time_limit(120s)
+  (width, height) = each((320, 568), (360, 740), (740, 340), (820, 1100), (915, 380), (1280, 800))
+  tab = open_phone("/?story=goose&cuts=1-3-4-9-10-12-20")  // She has most to say about this one.
+  tab.resize(width, height)
+  tab.focus(line(each(6, 19)))
+  tab.press("escape")
   tab.tap("Show the owner")
-  expect tab.bounding_box(css(".speech")).y >= 0.0
+  speech = tab.bounding_box(css(".speech"))
+  expect speech.y >= 0.0 and speech.y + speech.height <= F64(height)
+  expect not speech.overlaps(tab.bounding_box(css(".sheet > footer")))
 }
 
 test "a finger that slides over the coat aims at nothing" {
