@@ -31,4 +31,7 @@ pub view Worksheet() {
 fn finish() {
   salon.finish()
   Window.focus("tale-title")
+
+  // On a small screen the title is a long way under the owner, and she speaks first.
+  Window.scroll("html", 0, 0)
 }
