@@ -3,7 +3,25 @@
 // Page tests have no scroll bars, which take room from the words.
 import assert from "node:assert/strict"
 import { withTab } from "./chromium.mjs"
-import { open, touchTuft, untilAimedAt, useScreen } from "./groomer.mjs"
+import { middleOfNumber, open, touchTuft, untilAimedAt, useScreen } from "./groomer.mjs"
+
+// These are among the longest that each story has, as an address and the tuft to aim at there.
+const previews = [
+  ["/?story=goose&cuts=2-5-6-7-8-17", 9],
+  ["/?story=goose&cuts=2-5-7-10-13-17", 8],
+  ["/?story=marrow&cuts=1-6-8-9-16-17", 4],
+  ["/?story=marrow&cuts=4-6-8-9-16-17", 10],
+  ["/?story=ferry&cuts=1-3-8-11-12-14-15-19-20", 7],
+]
+
+// Each layout at its narrowest, and the tightest again for a reader who has set a larger font.
+const screens = [
+  { width: 500, height: 800, font: 16 },
+  { width: 860, height: 600, font: 16 },
+  { width: 860, height: 800, font: 18 },
+  { width: 1180, height: 700, font: 16 },
+  { width: 1180, height: 800, font: 20 },
+]
 
 // This runs in the page.
 function hiddenParts() {
@@ -12,14 +30,29 @@ function hiddenParts() {
     return [box.top + 2, box.bottom - 2].every(y => part.contains(document.elementFromPoint(x, y)))
   }
 
-  return [...document.querySelectorAll(".quoted, .effects li")].filter(it => !isWhole(it)).map(it => it.textContent)
+  // Nor may the tray make room by covering a tuft that's marked.
+  const all = selector => [...document.querySelectorAll(selector)]
+  const trayTop = document.querySelector(".tray").getBoundingClientRect().top
+  const covered = all(".doomed .tuft-mark").filter(it => it.getBoundingClientRect().bottom > trayTop)
+  return [...all(".quoted, .effects li").filter(it => !isWhole(it)), ...covered.map(it => it.parentNode)]
+    .map(it => it.textContent)
+}
+
+async function checkPreview(tab, screen, address, number) {
+  const where = `${address} at ${JSON.stringify(screen)}`
+  await open(tab, address)
+  const place = await tab.run(middleOfNumber, number)
+  await touchTuft(tab, screen, number, false)
+  await untilAimedAt(tab, number)
+  const hidden = await tab.run(hiddenParts)
+  assert.deepEqual(hidden, [], `can't see ${JSON.stringify(hidden)} in ${where}`)
+  assert.deepEqual(await tab.run(middleOfNumber, number), place, `the dog moved in ${where}`)
 }
 
 await withTab(async tab => {
-  const screen = { width: 860, height: 600, scheme: "light" }
-  await useScreen(tab, screen)
-  await open(tab, "/?story=goose&cuts=2-5-6-7-8-17")
-  await touchTuft(tab, screen, 9, false)
-  await untilAimedAt(tab, 9)
-  assert.deepEqual(await tab.run(hiddenParts), [])
+  for (const screen of screens) {
+    await useScreen(tab, { ...screen, scheme: "light" })
+    await tab.send("Page.setFontSizes", { fontSizes: { standard: screen.font } })
+    for (const [address, number] of previews) await checkPreview(tab, screen, address, number)
+  }
 })
