@@ -24,9 +24,11 @@ body { background: var(--counter) }
   gap: 20px;
 }
 
+/* The tray's row is fixed, or the dog would move under the pointer as the words changed. */
+.stage { display: grid; grid-template: minmax(0, 1fr) 8.6rem / minmax(0, 1fr) }
+.sheet { display: flex; flex-direction: column }
+
 .stage, .sheet {
-  display: flex;
-  flex-direction: column;
   overflow: hidden;
   border: 1px solid var(--edge);
   border-radius: 18px;

@@ -37,11 +37,11 @@
     inset: auto 0 3.6rem;
     z-index: 1;
     gap: 5px;
-    height: auto;
+    min-height: 0;
     max-height: 40dvh;
     padding: 10px max(14px, 50% - 306px);
+    overflow-y: auto;
     border-top: 1px solid var(--edge);
-    background: var(--paper);
     box-shadow: 0 -4px 14px #0002;
   }
 

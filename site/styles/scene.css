@@ -2,7 +2,6 @@
   --skin: #f6cfc2;
   position: relative;
   display: flex;
-  flex: 1;
   flex-direction: column;
   min-height: 0;
   overflow: hidden;

@@ -1,13 +1,14 @@
-/* Its height is fixed, or the dog would move under the pointer as the words changed. */
+/* A long preview rises over the floor. It can't scroll, since it closes when the pointer leaves. */
 .tray {
+  position: relative;
   display: flex;
-  flex: none;
   flex-direction: column;
+  align-self: end;
   justify-content: safe center;
   gap: 8px;
-  height: 8.6rem;
+  min-height: 100%;
   padding: 10px 20px;
-  overflow-y: auto;
+  background: var(--paper);
 }
 
 .tray p { margin: 0 }
