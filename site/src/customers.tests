@@ -12,6 +12,16 @@ test "most incidents have several possible causes" {
   expect incidents.count(it => it.causes.size > 1) * 2 > incidents.size
 }
 
+// The proofs take any incident with no causes for an opening. These are the ones that read as such.
+test "only the scene-setting incidents go without a cause" {
+  openings = all().map(customer => {
+    numbers = List.filled_by(customer.story.size(), at => at + 1)
+    numbers.filter(number => customer.story.incidents[number - 1].causes.is_empty())
+  })
+
+  expect openings == [[1, 3, 4, 6], [1, 2, 4, 6], [1, 3, 4, 6]]
+}
+
 test "each slant in a story has a moral, a punchline and a dye of its own" {
   customer = any_customer()
   slants = customer.morals.map(it => it.slant)

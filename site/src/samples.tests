@@ -1,5 +1,5 @@
 // Small stories for the tests of the rules.
-import ./story { Draft, Story, told }
+import ./story { Draft, Story, opening, told }
 
 // The positions of the incidents in `cat_story`.
 pub const storm = 0
@@ -11,14 +11,14 @@ pub const basket = 5
 
 pub fn cat_story() -> Story {
   Story([
-    Draft { name: "storm", gist: "it was stormy", wordings: [told(:chatter, "there was a storm")] },
+    opening("storm", "it was stormy", "there was a storm"),
     Draft {
       name: "stuck",
       gist: "the cat was stuck",
       causes: ["storm"],
       wordings: [told(:rescue, "a cat got stuck")],
     },
-    Draft { name: "debt", gist: "I was in debt", wordings: [told(:chatter, "I owed money")] },
+    opening("debt", "I was in debt", "I owed money"),
     Draft {
       name: "ladder",
       gist: "I was up a ladder",

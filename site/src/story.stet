@@ -42,7 +42,8 @@ pub type Story { pub readonly incidents: List<Incident> }
 pub data Draft {
   name: Text,
   gist: Prose,
-  causes: List<Text> = [],
+  // This has no default, or an incident whose causes were forgotten would pass for an opening.
+  causes: List<Text>,
   wordings: List<Wording> where it.size > 0,
 }
 
@@ -90,5 +91,5 @@ pub fn told(slant: Slant, words: Prose) -> Wording { Wording { slant, words } }
 
 // An opening circumstance needs no cause, and means nothing yet.
 pub fn opening(name: Str, gist: Prose, words: Prose) -> Draft {
-  Draft { name, gist, wordings: [told(:chatter, words)] }
+  Draft { name, gist, causes: [], wordings: [told(:chatter, words)] }
 }
