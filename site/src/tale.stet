@@ -113,16 +113,23 @@ pub fn climax_of(tale: [Sentence]) -> Sentence? {
 
 // Each incident's slant, or for one that's gone, the slant that it had when it fell.
 pub fn last_slants(trim: Trim) -> List<Slant> {
+  // A tuft is dyed for the slant that its line is told in.
+  claim result.size == trim.story.size()
+  claim every sentence in tell(trim) { result[sentence.at] == sentence.wording.slant }
+
   var slants = List.filled(trim.story.size(), Slant.chatter), replay = Trim(trim.story)
   for cut in trim.cuts {
     note_slants(edit slants, replay)
     replay.clip(cut)
   }
 
-  note_slants(edit slants, replay)
+  note_slants(edit slants, trim)
   slants
 }
 
 fn note_slants(edit slants: List<Slant>, trim: Trim) {
+  claim slants.size == old slants.size
+  claim every sentence in tell(trim) { slants[sentence.at] == sentence.wording.slant }
+
   for sentence in tell(trim) { slants[sentence.at] = sentence.wording.slant }
 }

@@ -27,6 +27,15 @@ pub fn Verdict.new(customer: Customer, trim: Trim) -> Verdict {
   claim result.wins_rosette == (has_moral and is_short(trim) and trim.has(tail))
   claim result.point == if has_moral { point_of(tell(trim)) } else { :chatter }
 
+  // She gives the title and the opinion that were written for this point, and not another's.
+  claim if has_moral {
+    any moral in customer.morals {
+      moral.slant == result.point
+        and moral.title == result.title
+        and result.opinion.first() == moral.opinion
+    }
+  }
+
   sentences = tell(trim)
   point = point_of(sentences)
   moral = customer.moral(point) else return pointless(sentences)
