@@ -27,7 +27,26 @@ async function checkBack(tab) {
   assert.equal((await tab.run(lineNumbers)).length, 18)
 }
 
+async function checkRefusedCopy(tab) {
+  const address = "/?story=goose&cuts=2-3-4-6&finished=yes"
+  await open(tab, "/?story=goose&cuts=2-3-4-6")
+  await tab.run(() => {
+    const refuse = () => Promise.reject(new DOMException("Write permission denied.", "NotAllowedError"))
+    Object.assign(navigator.clipboard, { write: refuse, writeText: refuse })
+    document.execCommand = () => false
+    document.querySelector("#finish").click()
+  })
+
+  await until(() => tab.run(() => document.querySelector(".finale") !== null), "the finished tale")
+  await tab.run(() => document.querySelector(".finish").click())
+  const notice = () => tab.run(() => document.querySelector(".toasts")?.textContent ?? "")
+  await until(notice, "a notice")
+  assert.match(await notice(), /This browser wouldn't copy it\. The page's address leads to this dog\./)
+  assert.equal(await tab.run(() => location.pathname + location.search), address)
+}
+
 await withTab(async tab => {
   await useScreen(tab, screen)
   await checkBack(tab)
+  await checkRefusedCopy(tab)
 })
