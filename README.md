@@ -13,11 +13,24 @@ been tried only in Chromium.
     stet test --scripts   # runs the tests, some of them in Chromium
     stet release          # writes the site to site/dist
 
+## Questions for the owner
+
+The brief is silent on these, and they're left as they were built.
+
+- **Should Start over be undoable?** It wipes that dog's cuts at once, and it's next to Undo.
+- **Should haircuts outlast their address?** Opening the bare site starts three fresh dogs. Keeping
+  them in the browser would need a rule for when a friend's link meets a haircut of your own.
+- **May a friend's link win a rosette?** Opening it wins nothing, but Keep clipping and then Show the
+  owner does, without a cut.
+- **Should arrows steer round other tufts' numbers?** One from 5 to 10 passes under the 6, and can be
+  read as two. The lines and the tray name the real cause.
+
 ## How to play
 
 - **Point at a tuft,** or at its line in the story, to see what would fall with it. **Click** to clip
   it. With a finger, tap once to see and again to clip. With a keyboard, Tab to a line and press
-  Enter. Escape closes the scissors, and Ctrl+Z or ⌘Z takes back a cut.
+  Enter. A press in the instant that you aim only shows the preview. Escape closes the scissors, and
+  Ctrl+Z or ⌘Z takes back a cut.
 - **Follow the arrows.** They lead from an opening circumstance to the tale's point. An incident
   leans on the first of its causes that's left, and takes on that cause's color if it can be told
   that way. The last tuft that isn't white decides what the story is about.
@@ -25,8 +38,8 @@ been tried only in Chromium.
   haircut and her opinion of what she meant. If the tip of the tail is still on, the tale has its
   punchline, and wins the rosette for that ending.
 
-The address holds the haircut that's on the table, so you can reload it or send it to a friend. The
-other two dogs keep theirs until a reload. Rosettes are kept in the browser.
+The address holds all three haircuts, so you can reload it, bookmark it or send it to a friend. A
+copied tale's link has just its own dog. Rosettes are kept in the browser.
 
 ## The rules that it keeps
 
@@ -40,7 +53,8 @@ story.**
   the first of them that's left, and is told in that cause's light if it can be. Undo restores the
   tufts and their causes exactly.
 - *Only tested:* that the three stories load, that the page shows just the remaining tufts and lines,
-  and that the address brings back the same haircut.
+  and that the address brings back the same haircuts. The proofs call any incident that was written
+  with no causes an opening, and a test says which those should be.
 
 **2. "Because" and "so" appear only for real causal links.**
 
@@ -60,16 +74,19 @@ story.**
 
 **3. Before a cut, the preview marks exactly the tufts that will fall with it.**
 
-- *Proved:* a press cuts only if that tuft's preview is open. It then removes just the tufts that the
-  preview lists, brings none back, and leaves the other dogs alone. The preview names every new cause
-  and no others, and the new point if there is one. It's always about the dog on the table as it is
-  now, and Undo, Start over, a change of customer and showing the owner all close it.
-- *Only tested:* that the mouse, a finger and the keys aim at the right tuft, that the page marks and
-  says what the preview lists, and that the marks can be seen.
+- *Proved:* a press cuts only if that tuft's preview has been open for a tenth of a second. It then
+  removes just the tufts that the preview lists, brings none back, and leaves the other dogs alone.
+  The preview names every new cause and no others, and the new point if there is one. It's always
+  about the dog on the table as it is now, and Undo, Start over, a change of customer and showing the
+  owner all close it. A pointer that moves off doesn't close the keyboard's preview, nor the other way
+  round.
+- *Only tested:* that the mouse, a finger and the keys pass on the right tuft, hand and time, that the
+  page marks and says what the preview lists, and that the marks and words can be seen.
 
-It's also proved that the owner is shown only a tale of eight tufts or fewer, and that it earns a
-rosette just when it has the tail and one of her endings. Keeping the rosettes, the haircut's name and
-the wording of her opinion are only tested.
+It's also proved that a tuft that's left is given its line's slant, that the owner is shown only a
+tale of eight tufts or fewer, and that it earns a rosette just when it has the tail and one of her
+endings. For such an ending, the title and the start of her opinion are the ones written for it.
+Keeping the rosettes, the haircut's name and the rest of her opinion are only tested.
 
 ### The tests
 
@@ -77,14 +94,17 @@ the wording of her opinion are only tested.
   that shares no code with the rules. One tries every tuft of every unclipped story. The other makes
   generated visits, and reads back the tufts, sentences, arrows, preview and report.
 - rules.tests checks the three rules on the page after generated cuts, and source.tests reads the source.
+- aim.tests mixes the mouse and the keyboard in generated orders.
 - test/red_preview.mjs looks at the built site's pixels in Chromium, at desktop size, in dark mode and
   as a phone. For four cuts, the outlines, numbers and lines that turn red have to be the ones that
-  then fall. It needs `--scripts`. The colors of the dyes and arrows are checked only by class.
+  then fall. Like the other scripts, it needs `--scripts`.
+- test/colors.mjs checks the dyes' and arrows' pixels, test/long_preview.mjs reads the longest previews
+  in narrow windows, and test/mishaps.mjs tries a refused copy and Back from a fragment.
 - Other tests work each control, and win each of the fifteen rosettes.
 
 ## Where things are
 
-The code and its tests are in site/src, the styles are in site/styles, and the script is in test/.
+The code and its tests are in site/src, the styles are in site/styles, and the scripts are in test/.
 
 | | |
 |-|-|
@@ -95,8 +115,8 @@ The code and its tests are in site/src, the styles are in site/styles, and the s
 | The rest of the page | app, worksheet, ramble, tray, shelf, finale |
 
 To add a customer, write a file like customers/goose.stet and list her in customers.stet. She needs
-five slants of her own in slant.stet, colors in styles/scene.css, and a way to win each rosette in
-customers.tests.
+five slants of her own in slant.stet, colors in styles/scene.css, and her openings and a way to win
+each rosette in customers.tests.
 
 The page uses Stet's look, icons, tabs, toasts and shortcuts. It leaves three parts that might have
 fit. extra/undo isn't needed, since the list of cuts is already the history, and that survives a
