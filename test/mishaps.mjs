@@ -13,7 +13,7 @@ async function checkBack(tab) {
   await tab.run(() => { location.hash = "top" })
   await touchTuft(tab, screen, 1, false)
   await untilAimedAt(tab, 1)
-  await sleep(100) // A preview has to have been up for this long.
+  await sleep(200) // A preview has to have been up for a tenth of a second.
   await touchTuft(tab, screen, 1, true)
   await until(() => tab.run(() => location.search.includes("cuts=1")), "the cut")
 

@@ -104,7 +104,7 @@ async function checkCut(tab, screen, address, number) {
   await touchTuft(tab, screen, number, false)
   await untilAimedAt(tab, number)
   const red = await redParts(tab)
-  await sleep(100) // A preview has to have been up for this long.
+  await sleep(200) // A preview has to have been up for a tenth of a second.
 
   await touchTuft(tab, screen, number, true)
   await until(async () => !(await tab.run(lineNumbers)).includes(number), `tuft ${number} to fall`)
