@@ -13,18 +13,6 @@ been tried only in Chromium.
     stet test --scripts   # runs the tests, some of them in Chromium
     stet release          # writes the site to site/dist
 
-## Questions for the owner
-
-The brief is silent on these, and they're left as they were built.
-
-- **Should Start over be undoable?** It wipes that dog's cuts at once, and it's next to Undo.
-- **Should haircuts outlast their address?** Opening the bare site starts three fresh dogs. Keeping
-  them in the browser would need a rule for when a friend's link meets a haircut of your own.
-- **May a friend's link win a rosette?** Opening it wins nothing, but Keep clipping and then Show the
-  owner does, without a cut.
-- **Should arrows steer round other tufts' numbers?** One from 5 to 10 passes under the 6, and can be
-  read as two. The lines and the tray name the real cause.
-
 ## How to play
 
 - **Point at a tuft,** or at its line in the story, to see what would fall with it. **Click** to clip
@@ -69,8 +57,7 @@ story.**
   page prints the sentences as they were made. For all other text, a test reads the source, the style
   sheets and index.html, and allows the words only in comments, tale.stet and prose.stet.
 - *Not checked:* whether a cause makes sense to a reader, which is the author's judgment, and Stet's
-  own notices, apart from the one for full storage. The one for a very old browser says "so", of a
-  real cause.
+  own notices, apart from the one for full storage.
 
 **3. Before a cut, the preview marks exactly the tufts that will fall with it.**
 
@@ -87,6 +74,13 @@ It's also proved that a tuft that's left is given its line's slant, that the own
 tale of eight tufts or fewer, and that it earns a rosette just when it has the tail and one of her
 endings. For such an ending, the title and the start of her opinion are the ones written for it.
 Keeping the rosettes, the haircut's name and the rest of her opinion are only tested.
+
+**The owner has also decided these.**
+
+- Haircuts live only in the address. Opening the bare site starts three fresh dogs.
+- Opening a friend's link wins nothing, but Keep clipping and then Show the owner may win its rosette,
+  without a cut.
+- Stet's notice for a very old browser is acceptable, though it says "so", of a real cause.
 
 ### The tests
 
