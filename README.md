@@ -70,6 +70,13 @@ story.**
 - *Only tested:* that the mouse, a finger and the keys pass on the right tuft, hand and time, that the
   page marks and says what the preview lists, and that the marks and words can be seen.
 
+**4. An arrow touches the number of no standing tuft but the two that it joins.** It runs unbroken and
+inside the picture, and may cross wool.
+
+- *Only tested:* the way between each of the 190 pairs of tufts, which is the same for any story and
+  any cuts. In Chromium, that the arrows of three haircuts and all their previews miss the numbers as
+  they're drawn, and have nothing but other arrows over them.
+
 It's also proved that a tuft that's left is given its line's slant, that the owner is shown only a
 tale of eight tufts or fewer, and that it earns a rosette just when it has the tail and one of her
 endings. For such an ending, the title and the start of her opinion are the ones written for it.
@@ -92,8 +99,9 @@ Keeping the rosettes, the haircut's name and the rest of her opinion are only te
 - test/red_preview.mjs looks at the built site's pixels in Chromium, at desktop size, in dark mode and
   as a phone. For four cuts, the outlines, numbers and lines that turn red have to be the ones that
   then fall. Like the other scripts, it needs `--scripts`.
-- test/colors.mjs checks the dyes' and arrows' pixels, test/long_preview.mjs reads the longest previews
-  in narrow windows, and test/mishaps.mjs tries a refused copy and Back from a fragment.
+- test/colors.mjs checks the dyes' and arrows' pixels, and test/arrows.mjs what the arrows touch.
+- test/long_preview.mjs reads the longest previews in narrow windows, and test/mishaps.mjs tries a
+  refused copy and Back from a fragment.
 - Other tests work each control, and win each of the fifteen rosettes.
 
 ## Where things are
@@ -105,7 +113,7 @@ The code and its tests are in site/src, the styles are in site/styles, and the s
 | The rules, which have no vars or views | prose, slant, story, footing, trim, tale, forecast, verdict, grooming, haircut, bookmark |
 | The stories | customer, customers and customers/ |
 | The state | salon, prizes |
-| The picture | scene, owner, poodle, tufts, threads, with coat and fluff for the geometry |
+| The picture | scene, owner, poodle, tufts, threads, with coat, fluff and arcs for the geometry |
 | The rest of the page | app, worksheet, ramble, tray, shelf, finale |
 
 To add a customer, write a file like customers/goose.stet and list her in customers.stet. She needs

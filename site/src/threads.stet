@@ -1,6 +1,7 @@
 // Arrows from causes to what they explain: the chain that the tale's point hangs on, and in a
 // preview, the new causes that the cut would bring in.
-import ./coat { Spot, spots }
+import ./arcs { arc }
+import ./coat { spots }
 import ./salon
 import ./tale { climax_of }
 import ./trim { Lean }
@@ -30,17 +31,4 @@ view Thread(lean: Lean) {
     <path class="thread-halo" d={@curve}/>
     <path class="thread-line" d={@curve} marker-end="url(#arrowhead)"/>
   </g>
-}
-
-// A falling arc bows upward and a rising one downward, which keeps the long ones clear of the coat.
-fn arc(from: Spot, to: Spot) -> Text {
-  bend = if to.y < from.y { -0.25 } else { 0.3 }
-  bow_x = (from.x + to.x) / 2.0 + (to.y - from.y) * bend
-  bow_y = (from.y + to.y) / 2.0 - (to.x - from.x) * bend
-  "M {beside_number(from, bow_x, bow_y)} Q {bow_x} {bow_y} {beside_number(to, bow_x, bow_y)}"
-}
-
-fn beside_number(spot: Spot, toward_x: F64, toward_y: F64) -> Text {
-  angle = (toward_y - spot.y).atan2(toward_x - spot.x)
-  "{(spot.x + 23.0 * angle.cos()).to_fixed(1)} {(spot.y + 23.0 * angle.sin()).to_fixed(1)}"
 }

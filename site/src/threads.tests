@@ -1,5 +1,5 @@
 import test_tabs { open_tab }
-import ./groomer { arrow, clip, has_arrows, joins, numbers_in_the_way, points_along, tuft }
+import ./groomer { arrow, clip, has_arrows, numbers_in_the_way, tuft }
 
 with test_tabs
 
@@ -26,18 +26,4 @@ test "a preview's arrow keeps clear of them right across the dog" {
   tab = open_tab("/?story=ferry")
   tab.hover(tuft(13))
   expect numbers_in_the_way(arrow(tab, "shifts", 5, 16), 5, 16) == []
-}
-
-// An arrow's path depends only on its ends, so this covers any story and any cuts.
-test "an arrow between any two tufts stays in the picture, and clear of every other number" {
-  for to in 1..=spots.size {
-    for from in 1..to {
-      path = arc(spots[from - 1], spots[to - 1])
-      expect joins(path, from, to)
-      expect (from, to, numbers_in_the_way(path, from, to)) == (from, to, [])
-
-      // A long preview may cover the floor, which starts at 526.
-      expect points_along(path).all(((x, y)) => 4.0 < x < 896.0 and 4.0 < y < 522.0)
-    }
-  }
 }

@@ -15,11 +15,13 @@ pub view Tufts() {
 
 view Markings(slants: [Slant]) {
   for at in salon.preview?.falling else [] { <CutLine at={at} spot={spots[at]}/> }
-  <Threads/>
   for at in salon.trim.remaining() {
     <Number at={at} spot={spots[at]} dye={slants[at].dye}/>
   }
   if salon.preview is some(preview) { <Scissors spot={spots[preview.at]}/> }
+
+  // The arrows come last, or one that went under something would read as two.
+  <Threads/>
 }
 
 view Tuft(at: Int, spot: Spot, dye: Dye) {
