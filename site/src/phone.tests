@@ -52,6 +52,34 @@ test "showing the owner shows all that she says, on any screen and from any line
   expect not speech.overlaps(tab.bounding_box(css(".sheet > footer")))
 }
 
+fn is_in_window(tab: BrowserTab, target: Str, width: Int, height: Int) -> Bool {
+  box = tab.bounding_box(target)
+  box.x >= 0.0
+    and box.x + box.width <= F64(width)
+    and box.y >= 0.0
+    and box.y + box.height <= F64(height)
+}
+
+fn hidden_tufts(tab: BrowserTab, width: Int, height: Int) -> List<Int> {
+  panels = [".tray", ".sheet > footer"].map(it => tab.bounding_box(css(it)))
+  standing(tab).filter(number => {
+    box = tab.bounding_box(tuft(number))
+    not is_in_window(tab, tuft(number), width, height) or panels.any(it => it.overlaps(box))
+  })
+}
+
+test "a phone on its side shows every tuft, and then the preview's words and Snip too" {
+  set_time_limit(120s)
+  (width, height) = each((844, 390), (667, 375))
+  tab = open_phone("/?story=goose&cuts=6")
+  tab.resize(width, height)
+  expect standing(tab).size == 19 and hidden_tufts(tab, width, height) == []
+  tab.tap(tuft(4))
+  expect marked(tab) == [4, 8] and hidden_tufts(tab, width, height) == []
+  expect is_in_window(tab, css(".effects li", text: "Takes 8 with it"), width, height)
+  expect is_in_window(tab, "Snip", width, height)
+}
+
 test "a finger that slides over the coat aims at nothing" {
   tab = open_phone("/")
   tab.finger_down(tuft(10), 20.0, 20.0)
