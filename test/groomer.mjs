@@ -2,6 +2,15 @@
 import assert from "node:assert/strict"
 import { setTimeout as sleep } from "node:timers/promises"
 
+// These are among the longest that each story has, as an address and the tuft to aim at there.
+export const longPreviews = [
+  ["/?story=goose&cuts=2-5-6-7-8-17", 9],
+  ["/?story=goose&cuts=2-5-7-10-13-17", 8],
+  ["/?story=marrow&cuts=1-6-8-9-16-17", 4],
+  ["/?story=marrow&cuts=4-6-8-9-16-17", 10],
+  ["/?story=ferry&cuts=1-3-8-11-12-14-15-19-20", 7],
+]
+
 // These run in the page.
 
 export function lineNumbers() {
@@ -43,7 +52,7 @@ export async function open(tab, address) {
   await tab.send("Input.dispatchMouseEvent", { type: "mouseMoved", x: 1, y: 1 })
   await tab.run(() => document.body.replaceChildren())
   await tab.visit(address)
-  await until(async () => (await tab.run(lineNumbers).catch(() => [])).length > 0, "the page")
+  await until(() => tab.run(() => document.querySelector(".sheet") !== null).catch(() => false), "the page")
   await tab.run(holdStill)
 }
 

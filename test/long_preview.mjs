@@ -3,16 +3,7 @@
 // Page tests have no scroll bars, which take room from the words.
 import assert from "node:assert/strict"
 import { withTab } from "./chromium.mjs"
-import { middleOfNumber, open, touchTuft, untilAimedAt, useScreen } from "./groomer.mjs"
-
-// These are among the longest that each story has, as an address and the tuft to aim at there.
-const previews = [
-  ["/?story=goose&cuts=2-5-6-7-8-17", 9],
-  ["/?story=goose&cuts=2-5-7-10-13-17", 8],
-  ["/?story=marrow&cuts=1-6-8-9-16-17", 4],
-  ["/?story=marrow&cuts=4-6-8-9-16-17", 10],
-  ["/?story=ferry&cuts=1-3-8-11-12-14-15-19-20", 7],
-]
+import { longPreviews, middleOfNumber, open, touchTuft, untilAimedAt, useScreen } from "./groomer.mjs"
 
 // Each layout at its narrowest, and the tightest again for a reader who has set a larger font.
 const screens = [
@@ -53,6 +44,6 @@ await withTab(async tab => {
   for (const screen of screens) {
     await useScreen(tab, { ...screen, scheme: "light" })
     await tab.send("Page.setFontSizes", { fontSizes: { standard: screen.font } })
-    for (const [address, number] of previews) await checkPreview(tab, screen, address, number)
+    for (const [address, number] of longPreviews) await checkPreview(tab, screen, address, number)
   }
 })

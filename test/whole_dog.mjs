@@ -1,0 +1,61 @@
+#!/usr/bin/env node
+// A phone, held either way, shows the whole dog as the page opens and through any preview, with all of
+// the preview's words and Snip. The story and the buttons can still be reached.
+import assert from "node:assert/strict"
+import { withTab } from "./chromium.mjs"
+import { lineNumbers, longPreviews, open, touchTuft, untilAimedAt, useScreen } from "./groomer.mjs"
+
+const sizes = [[844, 390], [667, 375], [568, 320], [740, 300], [932, 430], [360, 740]]
+
+// She has most to say about this one, which leaves least room for the dog.
+const finished = "/?story=goose&cuts=1-3-4-9-10-12-20&finished=yes"
+
+// This runs in the page. It gives the parts that are off the screen or under something else. A part of
+// the dog may be under another part, and one that `mayScroll` is first brought into view.
+function hidden(selector, mayScroll = false) {
+  const isWhole = part => {
+    if (mayScroll) part.scrollIntoView({ block: "start" })
+    const box = part.getBoundingClientRect(), owner = part.closest(".scene > svg") ?? part
+    const x = box.x + box.width / 2, y = box.y + box.height / 2
+    const edges = [[x, box.top + 2], [x, box.bottom - 2], [box.left + 2, y], [box.right - 2, y]]
+    return edges.every(edge => owner.contains(document.elementFromPoint(...edge)))
+  }
+
+  const parts = [...document.querySelectorAll(selector)]
+  if (parts.length === 0) return [`any ${selector}`]
+  return parts.filter(it => !isWhole(it)).map(it => it.dataset.tuft ?? (it.textContent || it.getAttribute("class")))
+}
+
+// These run here.
+
+const dog = ".tuft:not(.fallen), .poodle > .skin, .poodle > .limb"
+
+async function expectSeen(tab, selector, where, mayScroll) {
+  const parts = await tab.run(hidden, selector, mayScroll)
+  assert(parts.length === 0, `can't see ${parts.join(", ")} in ${where}`)
+}
+
+async function checkPage(tab, screen, address, numbers) {
+  const where = `${address} at ${screen.width} by ${screen.height}`
+  await open(tab, address)
+  await expectSeen(tab, `${dog}, .sheet > footer button, [role=tab]`, where)
+  for (const number of numbers ?? await tab.run(lineNumbers)) {
+    await touchTuft(tab, screen, number, false)
+    await untilAimedAt(tab, number)
+    await expectSeen(tab, `${dog}, .quoted, .effects li, .tray button`, `${where}, after a tap on ${number}`)
+  }
+
+  await expectSeen(tab, "[data-line]", `${where}, even by scrolling`, true)
+}
+
+await withTab(async tab => {
+  for (const [width, height] of sizes) {
+    const screen = { width, height, scheme: "light", isTouch: true }
+    await useScreen(tab, screen)
+    await checkPage(tab, screen, "/?story=goose")
+    for (const story of ["marrow", "ferry"]) await checkPage(tab, screen, `/?story=${story}`, [])
+    for (const [address, number] of longPreviews) await checkPage(tab, screen, address, [number])
+    await open(tab, finished)
+    await expectSeen(tab, `${dog}, .speech, .sheet > footer button`, `the finished tale at ${width} by ${height}`)
+  }
+})
