@@ -26,6 +26,9 @@ been tried only in Chromium.
   haircut and her opinion of what she meant. If the tip of the tail is still on, the tale has its
   punchline, and wins the rosette for that ending.
 
+On a phone held sideways, the whole dog and the buttons stay on the left, and the story scrolls on the
+right, above the preview.
+
 The address holds all three haircuts, so you can reload it, bookmark it or send it to a friend. A
 copied tale's link has just its own dog. Rosettes are kept in the browser.
 
@@ -100,6 +103,7 @@ Keeping the rosettes, the haircut's name and the rest of her opinion are only te
   as a phone. For four cuts, the outlines, numbers and lines that turn red have to be the ones that
   then fall. Like the other scripts, it needs `--scripts`.
 - test/colors.mjs checks the dyes' and arrows' pixels, and test/arrows.mjs what the arrows touch.
+- test/whole_dog.mjs checks that a phone of six shapes shows the whole dog, the preview and the buttons.
 - test/long_preview.mjs reads the longest previews in narrow windows, and test/mishaps.mjs tries a
   refused copy and Back from a fragment.
 - Other tests work each control, and win each of the fifteen rosettes.
@@ -122,5 +126,5 @@ each rosette in customers.tests.
 
 The page uses Stet's look, icons, tabs, toasts and shortcuts. It leaves three parts that might have
 fit. extra/undo isn't needed, since the list of cuts is already the history, and that survives a
-reload. A tooltip would cover the tufts that the preview marks, so the preview has a panel under the
-dog. A dialog would hide the finished poodle, so the tale appears beside it.
+reload. A tooltip would cover the tufts that the preview marks, so the preview has a panel of its
+own. A dialog would hide the finished poodle, so the tale appears beside it.

@@ -2,6 +2,7 @@
 // A phone, held either way, shows the whole dog as the page opens and through any preview, with all of
 // the preview's words and Snip. The story and the buttons can still be reached.
 import assert from "node:assert/strict"
+import { setTimeout as sleep } from "node:timers/promises"
 import { withTab } from "./chromium.mjs"
 import { lineNumbers, longPreviews, open, touchTuft, untilAimedAt, useScreen } from "./groomer.mjs"
 
@@ -45,10 +46,32 @@ async function checkPage(tab, screen, address, numbers) {
     await expectSeen(tab, `${dog}, .quoted, .effects li, .tray button`, `${where}, after a tap on ${number}`)
   }
 
+  // The lowest screens have no room for both a long preview and a line, until a tap on the wall.
+  if (screen.height < 375) await tab.run(() => document.querySelector(".scene").click())
   await expectSeen(tab, "[data-line]", `${where}, even by scrolling`, true)
 }
 
+// A small window gets the same layout, and there a preview may rise over the line that opened it.
+async function checkMouse(tab, screen) {
+  await useScreen(tab, screen)
+  for (const [address, number] of longPreviews) {
+    await open(tab, address)
+    const point = await tab.run(number => {
+      const line = document.querySelector(`[data-line="${number}"]`)
+      scrollBy(0, line.getBoundingClientRect().bottom - document.querySelector(".tray").getBoundingClientRect().top)
+      const box = line.getBoundingClientRect()
+      return { x: box.x + box.width / 2, y: box.bottom - 4 }
+    }, number)
+
+    await tab.send("Input.dispatchMouseEvent", { type: "mouseMoved", ...point })
+    await untilAimedAt(tab, number)
+    await sleep(200)
+    await untilAimedAt(tab, number)
+  }
+}
+
 await withTab(async tab => {
+  await checkMouse(tab, { width: 667, height: 375, scheme: "light" })
   for (const [width, height] of sizes) {
     const screen = { width, height, scheme: "light", isTouch: true }
     await useScreen(tab, screen)

@@ -1,6 +1,6 @@
-/* On a narrow screen the page scrolls. The dog stays at the top, where each cut can be seen, and
+/* On a small screen the page scrolls. The dog stays at the top, where each cut can be seen, and
    the tray and the buttons stay at the bottom, under the thumb. */
-@media (width < 860px) {
+@media (width < 860px), (height < 560px) and (pointer: coarse) {
   html { scroll-padding-block: 40dvh 11rem }
   .salon { display: block; height: auto; max-width: 640px; padding: 0 0 11rem }
   .masthead { justify-content: center; gap: 0; padding: 8px 8px 0 }
@@ -57,9 +57,37 @@
   .scene.finished, .finished + .tray { position: static; box-shadow: none }
 }
 
-/* A phone on its side has no room to keep the dog in view. */
-@media (width < 860px) and (height < 560px) {
+/* A preview that rose over the mouse would take it off its line, and close itself. */
+@media (width < 860px) and (not (pointer: coarse)) {
+  .salon:has(.line-of-story:hover) .tray:has(.quoted) { pointer-events: none }
+}
+
+/* A window that's both narrow and low has no room to keep the dog in view. */
+@media (width < 560px) and (height < 560px) {
   html { scroll-padding-top: 0 }
   .scene { position: static }
   .scene > svg { max-height: 62dvh }
+}
+
+/* A phone on its side keeps the dog and the buttons on the left. The story scrolls on the right, with
+   the tray at its foot, where no preview can reach the dog. */
+@media (560px <= width < 860px) and (height < 560px), (560px <= width) and (height < 560px) and (pointer: coarse) {
+  html { scroll-padding-top: 0 }
+  .salon { max-width: none; min-height: 0; padding-left: 50vw }
+  .masthead h1 { font-size: 1.25rem }
+  .masthead [role="tablist"] { flex-wrap: wrap; justify-content: center; row-gap: 0 }
+
+  .scene, .scene.finished { position: fixed; inset: 0 auto 3.6rem 0; width: 50vw }
+  .scene > svg { flex: 1; max-height: none }
+  .speech { min-height: 0 }
+  .sheet > footer { width: 50vw; padding-inline: 8px }
+  .sheet > footer button { padding-inline: 7px; font-size: min(0.85rem, 2.1vw) }
+
+  .tray { inset: auto 0 0 50vw; max-height: 100dvh; padding-inline: 14px }
+  .line-of-story .words { font-size: 0.95rem }
+
+  /* Snip follows the effects, which then have the tray's whole width. */
+  .forecast { flex-wrap: wrap; justify-content: start; gap: 5px }
+  .forecast .effects { display: contents }
+  .forecast button { margin-inline-start: auto }
 }
