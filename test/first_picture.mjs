@@ -3,9 +3,19 @@
 // scripts let the page settle before they look, and this one stops the clock.
 import assert from "node:assert/strict"
 import { withTab } from "./chromium.mjs"
-import { holdStill, open, touchTuft, untilAimedAt, useScreen } from "./groomer.mjs"
+import { holdStill, open, touchTuft, until, untilAimedAt, useScreen } from "./groomer.mjs"
 
-// This runs in the page. It gives the average color of each tuft's number.
+// These run in the page.
+
+// The arrows may fade, and aren't marks. Nor should a tremble's angle count as a change of color.
+function leaveOnlyFades() {
+  for (const thread of document.querySelectorAll(".thread")) thread.style.visibility = "hidden"
+  for (const animation of document.getAnimations()) {
+    if (animation.effect.getComputedTiming().endTime === Infinity) animation.cancel()
+  }
+}
+
+// The average color of each standing tuft, its number and its line.
 async function measure(png) {
   const picture = await createImageBitmap(new Blob([Uint8Array.from(atob(png), it => it.charCodeAt(0))]))
   const pen = new OffscreenCanvas(picture.width, picture.height).getContext("2d", { willReadFrequently: true })
@@ -20,20 +30,28 @@ async function measure(png) {
   const all = selector => [...document.querySelectorAll(selector)]
   return Object.fromEntries([
     ...all(".tuft-label").map(it => [`number ${it.textContent}`, colorOf(it.querySelector("circle"), 0.16)]),
+    ...all(".tuft:not(.fallen)").map(it => [`tuft ${it.dataset.tuft}`, colorOf(it, 0)]),
+    ...all("[data-line]").map(it => [`line ${it.dataset.line}`, colorOf(it, 0)]),
   ])
 }
 
 // These run here.
 
-const screen = { width: 1280, height: 1800, scheme: "light" } // This is tall enough for the whole story.
+const screen = { width: 1280, height: 1800 } // This is tall enough for the whole story.
 
 async function look(tab) {
+  await tab.run(leaveOnlyFades)
   return tab.run(measure, (await tab.send("Page.captureScreenshot", { optimizeForSpeed: true })).data)
 }
 
 async function aimAt(tab, number) {
   await touchTuft(tab, screen, number, false)
   await untilAimedAt(tab, number)
+}
+
+async function closeBy(tab, method, params) {
+  await tab.send(method, params)
+  await until(() => tab.run(() => document.querySelector(".quoted") === null), "the scissors to close")
 }
 
 // The first picture after a change has to have the colors that the page then settles to.
@@ -48,9 +66,19 @@ async function expectAtOnce(tab, what, change) {
 }
 
 await withTab(async tab => {
-  await useScreen(tab, screen)
-  await open(tab, "/?story=marrow")
-  await tab.send("Animation.setPlaybackRate", { playbackRate: 0 })
-  await aimAt(tab, 1)
-  await expectAtOnce(tab, "pointing at 2", () => aimAt(tab, 2))
+  for (const scheme of ["light", "dark"]) {
+    await useScreen(tab, { ...screen, scheme })
+    await tab.send("Emulation.setFocusEmulationEnabled", { enabled: true })
+    await open(tab, "/?story=marrow")
+    await tab.send("Animation.setPlaybackRate", { playbackRate: 0 })
+    for (const number of [1, 2, 10]) await expectAtOnce(tab, `pointing at ${number}`, () => aimAt(tab, number))
+    await expectAtOnce(tab, "Escape", () => closeBy(tab, "Input.dispatchKeyEvent", { type: "keyDown", key: "Escape" }))
+    await expectAtOnce(tab, "the focus on 1", async () => {
+      await tab.run(() => document.querySelector(`[data-line="1"]`).focus())
+      await untilAimedAt(tab, 1)
+    })
+
+    await expectAtOnce(tab, "pointing at 14", () => aimAt(tab, 14))
+    await expectAtOnce(tab, "moving off", () => closeBy(tab, "Input.dispatchMouseEvent", { type: "mouseMoved", x: 1, y: 1 }))
+  }
 })
