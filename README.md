@@ -62,7 +62,8 @@ story.**
 - *Not checked:* whether a cause makes sense to a reader, which is the author's judgment, and Stet's
   own notices, apart from the one for full storage.
 
-**3. Before a cut, the preview marks exactly the tufts that will fall with it.**
+**3. Before a cut, the preview marks exactly the tufts that will fall with it.** At every moment, no
+other tuft looks marked: a mark goes the moment that its preview does, and only the dyes fade.
 
 - *Proved:* a press cuts only if that tuft's preview has been open for a tenth of a second. It then
   removes just the tufts that the preview lists, brings none back, and leaves the other dogs alone.
@@ -71,7 +72,8 @@ story.**
   owner all close it. A pointer that moves off doesn't close the keyboard's preview, nor the other way
   round.
 - *Only tested:* that the mouse, a finger and the keys pass on the right tuft, hand and time, that the
-  page marks and says what the preview lists, and that the marks and words can be seen.
+  page marks and says what the preview lists, that the marks and words can be seen, and that no
+  mark lingers.
 
 **4. An arrow touches the number of no standing tuft but the two that it joins.** It runs unbroken and
 inside the picture, and may cross wool.
@@ -102,6 +104,7 @@ Keeping the rosettes, the haircut's name and the rest of her opinion are only te
 - test/red_preview.mjs looks at the built site's pixels in Chromium, at desktop size, in dark mode and
   as a phone. For four cuts, the outlines, numbers and lines that turn red have to be the ones that
   then fall. Like the other scripts, it needs `--scripts`.
+- test/first_picture.mjs stops the clock, and checks that the marks are right as soon as the aim changes.
 - test/colors.mjs checks the dyes' and arrows' pixels, and test/arrows.mjs what the arrows touch.
 - test/whole_dog.mjs checks that a phone of six shapes shows the whole dog, the preview and the buttons.
 - test/long_preview.mjs reads the longest previews in narrow windows, and test/mishaps.mjs tries a

@@ -13,9 +13,9 @@
   dominant-baseline: central;
 }
 
-/* The preview */
-.tuft-mark { fill: var(--wool); transition: fill 0.6s }
-.doomed .tuft-mark { fill: #c22b37; transition: none }
+/* The preview. A number's dye fades by way of `color`, so that its red can come and go at once. */
+.tuft-mark { color: var(--wool); fill: currentColor; transition: color 0.6s }
+.doomed .tuft-mark { fill: #c22b37 }
 .doomed .tuft-number { fill: #fff }
 .doomed .fluff { animation: tremble 0.16s ease-in-out infinite alternate }
 .tuft-label, .cut-line, .scissors { pointer-events: none }

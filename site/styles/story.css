@@ -29,7 +29,8 @@
   font: 700 0.75rem/1 var(--font-sans);
 }
 
-.line-of-story { cursor: pointer }
+/* A button's fade would keep a line red after its preview. */
+.line-of-story { cursor: pointer; transition: none }
 .line-of-story.shifted { background: color-mix(in srgb, var(--wool) 24%, transparent) }
 .line-of-story.doomed { background: color-mix(in srgb, var(--snip) 12%, transparent) }
 .line-of-story.doomed :is(.words, .lead) { color: var(--snip) }
