@@ -18,7 +18,8 @@ been tried only in Chromium.
 - **Point at a tuft,** or at its line in the story, to see what would fall with it. **Click** to clip
   it. With a finger, tap once to see and again to clip. With a keyboard, Tab to a line and press
   Enter. A press in the instant that you aim only shows the preview. Escape closes the scissors, and
-  Ctrl+Z or ⌘Z takes back a cut.
+  Ctrl+Z or ⌘Z takes back a cut. Turning the wheel points at whatever it leaves under the mouse, but a
+  line that a key or a cut slides there isn't pointed at.
 - **Follow the arrows.** They lead from an opening circumstance to the tale's point. An incident
   leans on the first of its causes that's left, and takes on that cause's color if it can be told
   that way. The last tuft that isn't white decides what the story is about.
@@ -71,7 +72,7 @@ other tuft looks marked: a mark goes the moment that its preview does, and only 
   about the dog on the table as it is now, and Undo, Start over, a change of customer and showing the
   owner all close it. A pointer that moves off doesn't close the keyboard's preview, nor the other way
   round.
-- *Only tested:* that the mouse, a finger and the keys pass on the right tuft, hand and time, that the
+- *Only tested:* that the mouse, its wheel, a finger and the keys pass on the right tuft, hand and time, that the
   page marks and says what the preview lists, that the marks and words can be seen, and that no
   mark lingers.
 
@@ -100,7 +101,8 @@ Keeping the rosettes, the haircut's name and the rest of her opinion are only te
   that shares no code with the rules. One tries every tuft of every unclipped story. The other makes
   generated visits, and reads back the tufts, sentences, arrows, preview and report.
 - rules.tests checks the three rules on the page after generated cuts, and source.tests reads the source.
-- aim.tests mixes the mouse and the keyboard in generated orders.
+- aim.tests mixes the mouse and the keyboard in generated orders, and test/wheel.mjs scrolls the story
+  under a resting mouse.
 - test/red_preview.mjs looks at the built site's pixels in Chromium, at desktop size, in dark mode and
   as a phone. For four cuts, the outlines, numbers and lines that turn red have to be the ones that
   then fall. Like the other scripts, it needs `--scripts`.

@@ -70,7 +70,9 @@ pub fn numbers_in_the_way(path: Str, from: Int, to: Int) -> List<Int> {
   points = points_along(path)
   List.filled_by(spots.size, at => at + 1).filter(number => {
     spot = spots[number - 1]
-    number != from and number != to and points.any(((x, y)) => (x - spot.x).hypot(y - spot.y) < 28.0)
+    number != from
+      and number != to
+      and points.any(((x, y)) => (x - spot.x).hypot(y - spot.y) < 28.0)
   })
 }
 

@@ -24,6 +24,7 @@ view Line(sentence: Sentence) {
     class.shifted={@has_new_cause}
     data-line={@at + 1}
     on.pointermove={salon.point_at(@at, event)}
+    on.pointerenter={salon.slide_under_pointer(@at, event)}
     on.pointerleave={salon.point_away(event)}
     on.mousedown={event.prevent_default()}
     on.focus={salon.aim_at(@at, :keyboard)}

@@ -37,6 +37,7 @@ view Tuft(at: Int, spot: Spot, dye: Dye) {
     data-tuft={at + 1}
     style.translate="{@place.x}px {@place.y}px"
     on.pointermove={salon.point_at(at, event)}
+    on.pointerenter={salon.slide_under_pointer(at, event)}
     on.pointerleave={salon.point_away(event)}
     on.click={
       event.stop_propagation()
