@@ -18,7 +18,7 @@ been tried only in Chromium.
 - **Point at a tuft,** or at its line in the story, to see what would fall with it. **Click** to clip
   it. With a finger, tap once to see and again to clip. With a keyboard, Tab to a line and press
   Enter. A press in the instant that you aim only shows the preview. Escape closes the scissors, and
-  Ctrl+Z or ⌘Z takes back a cut. Turning the wheel points at whatever it leaves under the mouse, but a
+  Ctrl+Z or ⌘Z is Undo. Turning the wheel points at whatever it leaves under the mouse, but a
   line that a key or a cut slides there isn't pointed at.
 - **Follow the arrows.** They lead from an opening circumstance to the tale's point. An incident
   leans on the first of its causes that's left, and takes on that cause's color if it can be told
@@ -83,6 +83,12 @@ inside the picture, and may cross wool.
   any cuts. In Chromium, that the arrows of three haircuts and all their previews miss the numbers as
   they're drawn, and have nothing but other arrows over them.
 
+**5. Undo puts the dog back exactly as it was before the latest cut or Start over, and leaves the other
+dogs alone.** It takes them back one at a time, and is enabled just when there's one to take back. A
+Start over's cuts come back in the same order, ready for more clipping even if the tale was finished,
+and win no rosette. Each dog has its own history, which outlasts a change of customer. After a reload,
+only the cuts in the address can be taken back.
+
 It's also proved that a tuft that's left is given its line's slant, that the owner is shown only a
 tale of eight tufts or fewer, and that it earns a rosette just when it has the tail and one of her
 endings. For such an ending, the title and the start of her opinion are the ones written for it.
@@ -130,6 +136,6 @@ five slants of her own in slant.stet, colors in styles/scene.css, and her openin
 each rosette in customers.tests.
 
 The page uses Stet's look, icons, tabs, toasts and shortcuts. It leaves three parts that might have
-fit. extra/undo isn't needed, since the list of cuts is already the history, and that survives a
-reload. A tooltip would cover the tufts that the preview marks, so the preview has a panel of its
+fit. extra/undo isn't needed, since the history is just the list of cuts, which survives a reload, and
+the haircuts that Start over wiped. A tooltip would cover the tufts that the preview marks, so the preview has a panel of its
 own. A dialog would hide the finished poodle, so the tale appears beside it.

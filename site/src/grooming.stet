@@ -14,6 +14,8 @@ pub type Hand = pointer | keyboard
 pub type Grooming {
   // Each dog keeps its haircut while another is on the table.
   pub readonly trims: List<Trim>,
+  // The haircuts that Start over has taken from each dog, with the latest last.
+  wiped: List<List<Trim>>,
   pub readonly on_table: Int,
   // What would happen to the tuft that the scissors are open around.
   pub readonly preview: Forecast? = none,
@@ -22,7 +24,13 @@ pub type Grooming {
   pub readonly last_cut: Forecast? = none,
   pub readonly is_finished: Bool = false,
 }
-  claim 0 <= @on_table < @trims.size
+  claim 0 <= @on_table < @trims.size and @wiped.size == @trims.size
+  // A dog is only ever given back a haircut of its own story, and one that was worth taking back.
+  claim every dog, haircuts in @wiped {
+    every haircut in haircuts {
+      haircut.story == @trims[dog].story and not haircut.cuts.is_empty()
+    }
+  }
   // A preview is always about the dog on the table, as it is now.
   claim if @preview is some(preview) {
     not @is_finished
@@ -36,8 +44,9 @@ pub type Grooming {
 pub fn Grooming.new(take trims: List<Trim>, on_table: Int) -> Grooming {
   require 0 <= on_table < trims.size
   claim result.trims == trims and result.on_table == on_table and is_at_rest(result)
+  claim every haircuts in result.wiped { haircuts.is_empty() }
 
-  Grooming { trims, on_table }
+  Grooming { wiped: List.filled(trims.size, List<Trim>()), trims, on_table }
 }
 
 // Nothing is aimed at, reported or being shown off.
@@ -49,7 +58,9 @@ spec fn is_at_rest(grooming: Grooming) -> Bool {
 spec fn spares_the_others(before: Grooming, after: Grooming) -> Bool {
   after.on_table == before.on_table
     and after.trims.size == before.trims.size
-    and every dog, trim in before.trims { dog == before.on_table or after.trims[dog] == trim }
+    and every dog, trim in before.trims {
+      dog == before.on_table or (after.trims[dog] == trim and after.wiped[dog] == before.wiped[dog])
+    }
 }
 
 // A preview's time runs from when it opens, and aiming at the same tuft again doesn't restart it.
@@ -104,6 +115,7 @@ pub fn Grooming.press(edit self, at: Int, hand: Hand, now: MonotonicTime) -> Boo
   claim result == (old @preview?.at == at and now - old @previewed_since >= 100ms)
   claim is_timed(old self, self, now)
   claim spares_the_others(old self, self) and @is_finished == old @is_finished
+  claim @wiped == old @wiped
   claim if result {
     @trim() == (old @trim()).without(at) and @preview is none and @last_cut == old @preview
   } else {
@@ -130,26 +142,52 @@ pub fn Grooming.press(edit self, at: Int, hand: Hand, now: MonotonicTime) -> Boo
   true
 }
 
+pub fn Grooming.can_undo(self) -> Bool {
+  not @trim().cuts.is_empty() or not @wiped[@on_table].is_empty()
+}
+
+// Any cuts that a dog has were made since its last Start over, so they're taken back first.
 pub fn Grooming.undo(edit self) {
+  spec cuts = old @trim().cuts
+  spec haircuts = old @wiped[@on_table]
   claim is_at_rest(self) and spares_the_others(old self, self)
   claim @trim().story == old @trim().story
-  claim @trim().cuts == (old @trim().cuts)[..max(old @trim().cuts.size - 1, 0)]
+  claim if cuts.is_empty() and haircuts.last() is some(haircut) {
+    @trim() == haircut and @wiped[@on_table] == haircuts[..haircuts.size - 1]
+  } else {
+    @trim().cuts == cuts[..max(cuts.size - 1, 0)] and @wiped[@on_table] == haircuts
+  }
+
+  // Undo is offered just when it does something.
+  claim (old self).can_undo() == (@trim().cuts != cuts)
 
   @keep_clipping()
-  @trims[@on_table].undo()
+  if @trim().cuts.is_empty() and @wiped[@on_table].pop() is some(haircut) {
+    @trims[@on_table] = haircut
+  } else {
+    @trims[@on_table].undo()
+  }
 }
 
 pub fn Grooming.start_over(edit self) {
   claim is_at_rest(self) and spares_the_others(old self, self)
   claim @trim().story == old @trim().story and @trim().cuts.is_empty()
+  claim @wiped[@on_table]
+    == if old @trim().cuts.is_empty() {
+      old @wiped[@on_table]
+    } else {
+      old @wiped[@on_table] + [old @trim()]
+    }
 
   @keep_clipping()
+  if @trim().cuts.is_empty() { return }
+  @wiped[@on_table].push(@trim())
   @trims[@on_table] = Trim(@trim().story)
 }
 
 pub fn Grooming.call_in(edit self, appointment: Int) {
   require 0 <= appointment < @trims.size
-  claim @on_table == appointment and @trims == old @trims
+  claim @on_table == appointment and @trims == old @trims and @wiped == old @wiped
   claim if appointment == old @on_table { identical(self, old self) } else { is_at_rest(self) }
 
   if appointment == @on_table { return }
@@ -166,6 +204,7 @@ pub fn Grooming.finish(edit self) {
 
 pub fn Grooming.keep_clipping(edit self) {
   claim is_at_rest(self) and @trims == old @trims and @on_table == old @on_table
+  claim @wiped == old @wiped
 
   @is_finished = false
   @last_cut = none

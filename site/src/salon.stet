@@ -26,6 +26,7 @@ pub live verdict = if @is_finished { some(Verdict(@customer, @trim)) } else { no
 
 pub live preview = @grooming.preview
 pub live last_cut = @grooming.last_cut
+pub live can_undo = @grooming.can_undo()
 
 fn first_grooming(visitors: [Customer]) -> Grooming {
   var first = Grooming(visitors.map(first_trim), visitors.find_where(is_in_address) else 0)

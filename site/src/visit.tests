@@ -27,6 +27,8 @@ type Steps = List<Step> where it.size <= 12
 
 type Visit {
   dogs: List<PlainStory>,
+  // Each dog as it was before each cut or Start over that can be taken back.
+  pasts: List<List<PlainStory>> = [[], [], []],
   guest: Guest,
   aim: Int? = none,
   has_report: Bool = false,
@@ -42,6 +44,7 @@ fn Visit.pick(self, pick: u8) -> Int? {
 
 fn Visit.press(edit self, number: Int) {
   if @aim == number {
+    @pasts[@guest].push(@dog())
     @dogs[@guest].clipped.push(number)
     @aim = none
     @has_report = true
@@ -50,7 +53,7 @@ fn Visit.press(edit self, number: Int) {
   }
 }
 
-fn Visit.rest(edit self) { self = Visit { dogs: @dogs, guest: @guest } }
+fn Visit.rest(edit self) { self = Visit { dogs: @dogs, pasts: @pasts, guest: @guest } }
 
 // This moves neither the pointer nor the focus, which would close the scissors by themselves.
 fn touch(tab: BrowserTab, target: Str) { tab.fire_event(target, "click") }
@@ -88,11 +91,12 @@ fn Visit.take_step(edit self, tab: BrowserTab, step: Step) {
     }
     :undo => {
       tab.press("ctrl+z")
-      _ = @dogs[@guest].clipped.pop()
+      if @pasts[@guest].pop() is some(before) { @dogs[@guest] = before }
       @rest()
     }
     :start_over => if not @dog().clipped.is_empty() {
       touch(tab, "Start over")
+      @pasts[@guest].push(@dog())
       @dogs[@guest].clipped.clear()
       @rest()
     }
@@ -111,6 +115,13 @@ fn Visit.take_step(edit self, tab: BrowserTab, step: Step) {
     }
     :reload => {
       tab.reload()
+      @pasts = @dogs.map(dog => {
+        List.filled_by(dog.clipped.size, count => PlainStory {
+          ..dog,
+          clipped: dog.clipped[..count],
+        })
+      })
+
       @aim = none
       @has_report = false
     }
@@ -162,6 +173,8 @@ fn Visit.expect_page(self, tab: BrowserTab) {
 
   expect standing(tab) == dog.standing() and numbers_in(tab, ".ramble .puff") == dog.standing()
   expect tab.is_visible("Sounds like {dog.point().label}") and has_arrows(tab, "chain", chain(dog))
+  expect tab.is_disabled("Undo") == @pasts[@guest].is_empty()
+  expect tab.is_disabled("Start over") == dog.clipped.is_empty()
   expect_sentences(tab.texts(css(".ramble .words")), dog)
   if @aim is some(number) { return expect_preview(tab, dog, number) }
 
@@ -200,6 +213,16 @@ test "a reload loses no cut to any dog" (cuts: Cuts, last: Guest) {
   clipping: List<Step> = cuts.flat_map(((guest, pick)) => [Step.call_in(guest), :tap_twice(pick)])
   steps = clipping + [:call_in(last), :reload]
   _ = play(0, steps + [:call_in(0), :call_in(1), :call_in(2)], unread: steps.size)
+}
+
+test "Undo goes back through each dog's own cuts and Start overs, and a reload keeps only the cuts" {
+  set_time_limit(120s)
+  haircuts: List<Step> = [
+    :tap_twice(0), :tap_twice(3), :start_over, :tap_twice(5), :start_over, :tap_twice(1),
+  ]
+  between = each([Step.escape, :escape], [Step.reload, :escape], [Step.call_in(1), :undo])
+  steps = haircuts + [:call_in(1), :tap_twice(2), :start_over] + between + [:call_in(0)]
+  _ = play(0, steps + List.filled(7, Step.undo) + [:call_in(1), :undo], unread: steps.size - 1)
 }
 
 // Generated visits are seldom long enough to finish a tale.

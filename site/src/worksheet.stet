@@ -16,7 +16,7 @@ pub view Worksheet() {
   <Ramble/>
   <Shelf/>
   <footer>
-    <button class="ghost" disabled={@is_untouched} on.click={salon.undo()}>
+    <button class="ghost" disabled={not salon.can_undo} on.click={salon.undo()}>
       <Icon name={icons.undo_2}/>"Undo"
     </button>
     <button class="ghost" disabled={@is_untouched} on.click={salon.start_over()}>
