@@ -18,8 +18,8 @@ been tried only in Chromium.
 - **Point at a tuft,** or at its line in the story, to see what would fall with it. **Click** to clip
   it. With a finger, tap once to see and again to clip. With a keyboard, Tab to a line and press
   Enter. A press in the instant that you aim only shows the preview. Escape closes the scissors, and
-  Ctrl+Z or ⌘Z is Undo. Turning the wheel points at whatever it leaves under the mouse, but a
-  line that a key or a cut slides there isn't pointed at.
+  Ctrl+Z or ⌘Z is Undo. Turning the wheel points at whatever it leaves under the mouse, but a line
+  that a key or a cut slides there isn't pointed at.
 - **Follow the arrows.** They lead from an opening circumstance to the tale's point. An incident
   leans on the first of its causes that's left, and takes on that cause's color if it can be told
   that way. The last tuft that isn't white decides what the story is about.
@@ -42,8 +42,7 @@ story.**
 
 - *Proved:* the rule, and its converse, that nothing is gone unless it was clipped or has lost every
   one of its causes. A story that loads has the causes that its author wrote. An incident leans on
-  the first of them that's left, and is told in that cause's light if it can be. Undo restores the
-  tufts and their causes exactly.
+  the first of them that's left, and is told in that cause's light if it can be.
 - *Only tested:* that the three stories load, that the page shows just the remaining tufts and lines,
   and that the address brings back the same haircuts. The proofs call any incident that was written
   with no causes an opening, and a test says which those should be.
@@ -72,9 +71,9 @@ other tuft looks marked: a mark goes the moment that its preview does, and only 
   about the dog on the table as it is now, and Undo, Start over, a change of customer and showing the
   owner all close it. A pointer that moves off doesn't close the keyboard's preview, nor the other way
   round.
-- *Only tested:* that the mouse, its wheel, a finger and the keys pass on the right tuft, hand and time, that the
-  page marks and says what the preview lists, that the marks and words can be seen, and that no
-  mark lingers.
+- *Only tested:* that the mouse, its wheel, a finger and the keys pass on the right tuft, hand and
+  time, that the page marks and says what the preview lists, that the marks and words can be seen, and
+  that no mark lingers.
 
 **4. An arrow touches the number of no standing tuft but the two that it joins.** It runs unbroken and
 inside the picture, and may cross wool.
@@ -88,6 +87,11 @@ dogs alone.** It takes them back one at a time, and is enabled just when there's
 Start over's cuts come back in the same order, ready for more clipping even if the tale was finished,
 and win no rosette. Each dog has its own history, which outlasts a change of customer. After a reload,
 only the cuts in the address can be taken back.
+
+- *Proved:* a cut or a Start over, and then Undo, leaves every dog's cuts, tufts, causes and history as
+  they were. Undo never leaves a tale finished, and changes the cuts just when it's offered. Aiming,
+  finishing and a change of customer leave the histories alone, and no Start over is in them at first.
+- *Only tested:* the button and the keys, that no rosette is won, and what a reload keeps.
 
 It's also proved that a tuft that's left is given its line's slant, that the owner is shown only a
 tale of eight tufts or fewer, and that it earns a rosette just when it has the tail and one of her
@@ -105,8 +109,9 @@ Keeping the rosettes, the haircut's name and the rest of her opinion are only te
 
 - preview.tests and visit.tests compare the page with plain_story.tests, a slow account of a haircut
   that shares no code with the rules. One tries every tuft of every unclipped story. The other makes
-  generated visits, and reads back the tufts, sentences, arrows, preview and report.
-- rules.tests checks the three rules on the page after generated cuts, and source.tests reads the source.
+  generated visits, and reads back the tufts, sentences, arrows, preview, report and Undo.
+- rules.tests checks the first three rules on the page after generated cuts, and source.tests reads
+  the source.
 - aim.tests mixes the mouse and the keyboard in generated orders, and test/wheel.mjs scrolls the story
   under a resting mouse.
 - test/red_preview.mjs looks at the built site's pixels in Chromium, at desktop size, in dark mode and
@@ -137,5 +142,6 @@ each rosette in customers.tests.
 
 The page uses Stet's look, icons, tabs, toasts and shortcuts. It leaves three parts that might have
 fit. extra/undo isn't needed, since the history is just the list of cuts, which survives a reload, and
-the haircuts that Start over wiped. A tooltip would cover the tufts that the preview marks, so the preview has a panel of its
-own. A dialog would hide the finished poodle, so the tale appears beside it.
+the haircuts that Start over wiped. A tooltip would cover the tufts that the preview marks, so the
+preview has a panel of its own. A dialog would hide the finished poodle, so the tale appears beside
+it.

@@ -1,5 +1,6 @@
 // The day's haircuts, and where the scissors are. Other files can change these only by the methods
 // here, so the claims hold whatever the page's handlers do.
+import ./footing { settles_one_way }
 import ./forecast { Forecast }
 import ./trim { Trim }
 import ./verdict { is_short }
@@ -209,4 +210,38 @@ pub fn Grooming.keep_clipping(edit self) {
   @is_finished = false
   @last_cut = none
   @look_away()
+}
+
+// Every dog is just as it was, with the same things left to take back.
+spec fn is_restored(before: Grooming, after: Grooming) -> Bool {
+  spares_the_others(before, after)
+    and after.trim() == before.trim()
+    and after.wiped[after.on_table] == before.wiped[before.on_table]
+}
+
+// These two say what Undo is for, apart from how it's done. Each leaves the history as it found it,
+// so one Undo after another goes back a step at a time.
+pub fn after_undoing_start_over(grooming: Grooming) -> Grooming {
+  claim if not grooming.trim().cuts.is_empty() { is_restored(grooming, result) }
+
+  var after = copy grooming
+  after.start_over()
+  after.undo()
+  after
+}
+
+pub fn after_undoing_cut(grooming: Grooming, at: Int, hand: Hand, now: MonotonicTime) -> Grooming {
+  claim is_restored(grooming, result)
+
+  var after = copy grooming
+  if after.press(at, hand, now) { after.undo() }
+  spec trim = grooming.trim()
+  proof settles_one_way(
+    trim.story,
+    trim.cuts,
+    trim.footings,
+    after.trim().footings,
+    trim.story.size(),
+  )
+  after
 }
