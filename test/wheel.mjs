@@ -50,6 +50,7 @@ const stroke = (tab, point, deltaY) =>
 const keys = {
   tab: { key: "Tab", windowsVirtualKeyCode: 9 },
   pageDown: { key: "PageDown", windowsVirtualKeyCode: 34 },
+  right: { key: "ArrowRight", windowsVirtualKeyCode: 39 },
   undo: { key: "z", code: "KeyZ", modifiers: process.platform === "darwin" ? 4 : 2 },
 }
 
@@ -123,6 +124,8 @@ async function checkOtherSlides(tab) {
   await aimByWheel(-300)
   await press(tab, keys.tab)
   await expectAim(tab, "Tab", focusedLine)
+  await press(tab, keys.pageDown)
+  await expectAim(tab, "Tab and Page Down", focusedLine)
 
   // Over the heading, the wheel has nothing to aim at.
   await mouse(tab, "mouseMoved", { x: point.x, y: 90 })
@@ -144,6 +147,12 @@ async function checkOtherSlides(tab) {
   await press(tab, keys.undo)
   await expectAim(tab, "Undo", nothing)
   assert.equal((await tab.run(lineNumbers)).length, 20)
+
+  await tab.run(() => document.querySelector("[role=tab]").focus())
+  await aimByWheel(3)
+  await press(tab, keys.right)
+  await until(() => tab.run(() => location.search.includes("marrow")), "the next customer")
+  await expectAim(tab, "a change of customer", nothing)
 }
 
 await withTab(async tab => {
