@@ -62,7 +62,7 @@ const hues = {
 const isInk = color => Math.max(...color) < 90
 const isTeal = ([r, g, b]) => g > r + 60 && b > r + 50 && g < 150
 
-// Arrows cross each other and pass under numbers, and a new cause's is dashed.
+// Arrows cross each other, and a new cause's is dashed.
 function expectDrawn(arrows, isItsColor, what) {
   assert(arrows.length > 0, `there's no ${what}`)
   for (const colors of arrows) assert(colors.filter(isItsColor).length > colors.length * 0.4, `can't see ${what}`)
