@@ -3,7 +3,7 @@
 A customer tells the groomer an endless story, and each incident in it is a tuft on her poodle. Clip
 one, and the later incidents lean on another cause or fall away. The rescue of a goose can turn into
 a theft, a courtship, a feud or a haunting, and the dog changes color as it does. There are three
-customers, and each story has five endings.
+customers, and each has a story with five endings, and three orders to fill.
 
 It's a web page of HTML and SVG, written in Stet. Stet's pages are experimental, and this one has
 been tried only in Chromium.
@@ -26,12 +26,15 @@ been tried only in Chromium.
 - **Get down to eight tufts or fewer, and show the owner.** You get the short tale, a name for the
   haircut and her opinion of what she meant. If the tip of the tail is still on, the tale has its
   punchline, and wins the rosette for that ending.
+- **Take an order,** for something to plan. Press one to take it or swap to it, and again to drop it.
+  Fill it and show the owner, and it wins its medal. If you're stuck, ask for a **Hint**.
 
 On a phone held sideways, the whole dog and the buttons stay on the left, and the story scrolls on the
 right, above the preview.
 
-The address holds all three haircuts, so you can reload it, bookmark it or send it to a friend. A
-copied tale's link has just its own dog. Rosettes are kept in the browser.
+The address holds all three haircuts and their orders, so you can reload it, bookmark it or send it to
+a friend. A copied tale's link has just its own dog and order. Rosettes and medals are kept in the
+browser.
 
 ## The rules that it keeps
 
@@ -93,6 +96,23 @@ only the cuts in the address can be taken back.
   finishing and a change of customer leave the histories alone, and no Start over is in them at first.
 - *Only tested:* the button and the keys, that no rosette is won, and what a reload keeps.
 
+**6. Every preview lists its tuft's possible causes, in the order that it would try them.** Each is
+called in use, spare or gone, and an opening says that it needs none. No preview mentions the order.
+
+**7. A medal is won only by showing a haircut that fills its order.** An order is filled when the tale
+has its ending, the blame's first tuft stands and leans on the second, the haircut has its name, the
+cuts number no more than its snips, eight tufts or fewer stand, and the tip of the tail is on.
+Otherwise the owner names every condition that was missed, and no other.
+
+**8. An order changes no haircut or history, and never forbids a cut.** Each dog has its own, or none.
+It can be taken, swapped or dropped at any time while clipping, and cuts already made count. Undo and
+Start over keep it.
+
+**9. Hint says to undo exactly when no further cuts could fill the order, and following the hints
+always fills it.** It says to show the owner, or names the lowest tuft after whose cut the order is
+filled or still can be, or the fewest cuts to undo. It answers within half a second, cuts and marks
+nothing, and goes when the haircut, the order or the customer changes.
+
 It's also proved that a tuft that's left is given its line's slant, that the owner is shown only a
 tale of eight tufts or fewer, and that it earns a rosette just when it has the tail and one of her
 endings. For such an ending, the title and the start of her opinion are the ones written for it.
@@ -101,9 +121,16 @@ Keeping the rosettes, the haircut's name and the rest of her opinion are only te
 **The owner has also decided these.**
 
 - Haircuts live only in the address. Opening the bare site starts three fresh dogs.
-- Opening a friend's link wins nothing, but Keep clipping and then Show the owner may win its rosette,
-  without a cut.
+- Opening a friend's link wins nothing, but Keep clipping and then Show the owner may win its rosette
+  and its order's medal, without a cut.
 - Stet's notice for a very old browser is acceptable, though it says "so", of a real cause.
+
+**The orders left these open, and the page does this.**
+
+- She asks for her order when it's taken, and whenever there's no fresh cut for her to protest at.
+- All the tufts that count toward a haircut are listed, and those that have gone are struck out.
+- The address has `order=2` for the dog on the table, and `ferry-order=3` for one that's waiting. Like
+  `cuts`, `order` is read only if the address names a story.
 
 ### The tests
 
