@@ -25,7 +25,7 @@ function hiddenParts() {
   const all = selector => [...document.querySelectorAll(selector)]
   const trayTop = document.querySelector(".tray").getBoundingClientRect().top
   const covered = all(".doomed .tuft-mark").filter(it => it.getBoundingClientRect().bottom > trayTop)
-  return [...all(".quoted, .effects li").filter(it => !isWhole(it)), ...covered.map(it => it.parentNode)]
+  return [...all(".quoted, .causes, .effects li").filter(it => !isWhole(it)), ...covered.map(it => it.parentNode)]
     .map(it => it.textContent)
 }
 

@@ -43,7 +43,7 @@ async function checkPage(tab, screen, address, numbers) {
   for (const number of numbers ?? await tab.run(lineNumbers)) {
     await touchTuft(tab, screen, number, false)
     await untilAimedAt(tab, number)
-    await expectSeen(tab, `${dog}, .quoted, .effects li, .tray button`, `${where}, after a tap on ${number}`)
+    await expectSeen(tab, `${dog}, .quoted, .causes, .effects li, .tray button`, `${where}, after a tap on ${number}`)
   }
 
   // The lowest screens have no room for both a long preview and a line, until a tap on the wall.

@@ -44,6 +44,8 @@ fn expect_only(tab: BrowserTab, selector: Str, numbers: [Int]) {
 
 pub fn effects(tab: BrowserTab) -> List<Text> { tab.texts(css(".effects li")) }
 
+pub fn causes(tab: BrowserTab) -> List<Text> { tab.texts(css(".causes li")) }
+
 // Whether these are all the group's arrows, each drawn from beside one tuft to beside the other.
 pub fn has_arrows(tab: BrowserTab, group: Str, arrows: [(Int, Int)]) -> Bool {
   tab.count(css(".{group} .thread")) == arrows.size

@@ -10,7 +10,7 @@ pub fn PlainStory.without(self, number: Int) -> PlainStory {
   PlainStory { ..self, clipped: @clipped + [number] }
 }
 
-fn PlainStory.causes(self, number: Int) -> List<Int> {
+pub fn PlainStory.causes(self, number: Int) -> List<Int> {
   @story.incidents[number - 1].causes.map(at => at + 1)
 }
 

@@ -1,7 +1,7 @@
 // All that a preview says, for every tuft, against the plain account of what its cut would do.
 import test_tabs { BrowserTab, css, open_tab }
 import ./customers
-import ./groomer { clip, effects, glance, has_arrows, marked, numbers_in, standing, tuft }
+import ./groomer { causes, clip, effects, glance, has_arrows, marked, numbers_in, standing, tuft }
 import ./plain_story { PlainStory }
 
 with test_tabs
@@ -24,6 +24,20 @@ pub fn expect_preview(tab: BrowserTab, plain: PlainStory, number: Int) {
   point = plain.without(number).point()
   if point != plain.point() { said.push("Turns it into {point.label}") }
   expect effects(tab) == said
+  expect_causes(tab, plain, number)
+}
+
+fn expect_causes(tab: BrowserTab, plain: PlainStory, number: Int) {
+  left = plain.standing()
+  var said = List<Text>(), role = "in use"
+  for cause in plain.causes(number) {
+    said.push(
+      if left.has(cause) { "{cause} {replace(edit role, "spare")}" } else { "{cause} gone" }
+    )
+  }
+
+  expect causes(tab) == said
+  expect tab.has_text(css(".tray"), "needs no cause") == said.is_empty()
 }
 
 // `plain` is the story as it was before the cut.
@@ -66,6 +80,15 @@ test "the end of the story finds new causes too" {
   tab.hover(tuft(18))
   expect effects(tab)
     == ["Falls alone", "19 will lean on 14", "20 will lean on 16", "Turns it into a courtship"]
+}
+
+test "a preview lists its tuft's causes in order, and marks none of them" {
+  tab = open_tab("/?story=goose&cuts=2-7")
+  tab.hover(tuft(10))
+  expect causes(tab) == ["2 gone", "5 in use", "7 gone", "9 spare", "8 spare"]
+  expect marked(tab) == [10, 11]
+  tab.hover(tuft(1))
+  expect tab.texts(css(".causes")) == ["An opening, which needs no cause"]
 }
 
 // A click with no pointer or focus before it, as a finger's tap arrives.

@@ -1,5 +1,6 @@
 // The panel under the dog, which says what a cut would do, or what the last one did.
 import icons { Icon }
+import ./causes { possible_causes }
 import ./customer { tail }
 import ./forecast { Forecast }
 import ./ramble { Words }
@@ -41,6 +42,7 @@ view Preview(preview: Forecast) {
     <span class="puff">"{preview.at + 1}"</span>
     <Words sentence={sentence}/>
   </p>
+  <Causes at={preview.at}/>
   <div class="forecast">
     <ul class="effects">
       if dragged.is_empty() {
@@ -57,6 +59,23 @@ view Preview(preview: Forecast) {
     <button class="primary small for-touch" on.click={salon.press(preview.at, :pointer)}>
       <Icon name={icons.scissors}/>"Snip"
     </button>
+  </div>
+}
+
+view Causes(at: Int) {
+  causes = possible_causes(salon.trim, at)
+
+  <div class="causes">
+    if causes.is_empty() {
+      <p>"An opening, which needs no cause"</p>
+    } else {
+      <p>"Causes"</p>
+      <ol>
+        for rank, cause in causes key rank {
+          <li data-role={cause.role.name}><b>"{cause.at + 1}"</b>" {cause.role.label}"</li>
+        }
+      </ol>
+    }
   </div>
 }
 

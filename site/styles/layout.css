@@ -25,7 +25,7 @@ body { background: var(--counter) }
 }
 
 /* The tray's row is fixed, or the dog would move under the pointer as the words changed. */
-.stage { display: grid; grid-template: minmax(0, 1fr) 8.6rem / minmax(0, 1fr) }
+.stage { display: grid; grid-template: minmax(0, 1fr) 9.6rem / minmax(0, 1fr) }
 .sheet { display: flex; flex-direction: column }
 
 .stage, .sheet {

@@ -49,7 +49,9 @@
   .tray .muted { font-size: 0.82rem; line-height: 1.3 }
   .tray .words { font-size: 0.95rem; line-height: 1.3 }
   .tray-title { font-size: 1.05rem }
-  .effects li { font-size: 0.78rem }
+  .effects li, .causes { font-size: 0.78rem }
+  .causes, .causes ol { column-gap: 4px }
+  .causes li { padding-inline: 2px }
 
   .finale { padding: 18px }
   .finale h2 { font-size: 1.7rem }
