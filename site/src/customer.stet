@@ -1,4 +1,5 @@
 // A customer: her dog, her anecdote, and what she thinks of each point that it could come to.
+import ./order { Order }
 import ./prose { Prose }
 import ./slant { Slant }
 import ./story { Draft, Story }
@@ -25,6 +26,7 @@ pub data Customer {
   greeting: Prose,
   story: Story where it.size() == tuft_count,
   morals: List<Moral>,
+  orders: List<Order>,
 }
 
 // Small talk has no moral.

@@ -1,5 +1,6 @@
 // Mrs. Kowalski, and how the night ferry came to miss Ostend.
 import ../customer { Customer, Moral, checked_story }
+import ../order { Order, blame }
 import ../story { Draft, opening, told }
 
 pub fn mrs_kowalski() -> Customer {
@@ -11,6 +12,7 @@ pub fn mrs_kowalski() -> Customer {
     greeting: "He's not been done since Norway. Didn't I tell you about Norway? Get comfortable.",
     story: checked_story(incidents()),
     morals: morals(),
+    orders: orders(),
   }
 }
 
@@ -259,6 +261,38 @@ fn morals() -> List<Moral> {
       title: "The Black Cardigan",
       protest: "I merely asked to speak to the manager.",
       opinion: "A mutiny! And I'd been thinking of it as a complaint. You may call me Captain, and I shan't be tipping.",
+    },
+  ]
+}
+
+fn orders() -> List<Order> {
+  [
+    Order {
+      number: 1,
+      ending: :mutiny,
+      blame: blame(9, 6),
+      haircut: :footstool,
+      snips: 8,
+      request: "Give me a mutiny, and blame the duty on cheese. A captain needs a footstool, too.",
+      praise: "They taxed our cheese and we rose as one. Have a tot of rum, and pass me the dog for my feet.",
+    },
+    Order {
+      number: 2,
+      ending: :espionage,
+      blame: blame(13, 7),
+      haircut: :dandelion,
+      snips: 9,
+      request: "A spy story, and they're after the microfilm. My contact will be looking for a dandelion.",
+      praise: "Followed for the film, and the dandelion is in bloom. London is pleased. We never met.",
+    },
+    Order {
+      number: 3,
+      ending: :smuggling,
+      blame: blame(8, 3),
+      haircut: :bedsocks,
+      snips: 5,
+      request: "A racket, and it's Harold who drove me to it. Bedsocks, with room for a small Brie. Quickly, now.",
+      praise: "All Harold's doing, and a cheese to each ankle. You never saw us, and there's a Brie in your coat.",
     },
   ]
 }

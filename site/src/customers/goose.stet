@@ -1,5 +1,6 @@
 // Mrs. Pargeter, and what she did with the Major's goose.
 import ../customer { Customer, Moral, checked_story }
+import ../order { Order, blame }
 import ../story { Draft, opening, told }
 
 pub fn mrs_pargeter() -> Customer {
@@ -11,6 +12,7 @@ pub fn mrs_pargeter() -> Customer {
     greeting: "Just a tidy-up, dear. Did I ever tell you about the goose? It won't take a minute.",
     story: checked_story(incidents()),
     morals: morals(),
+    orders: orders(),
   }
 }
 
@@ -272,6 +274,38 @@ fn morals() -> List<Moral> {
       title: "The First Wife",
       protest: "Has it turned cold in here, or is it me?",
       opinion: "Then I've been haunted. That does explain the landing. I must say, she's been better company than Maud.",
+    },
+  ]
+}
+
+fn orders() -> List<Order> {
+  [
+    Order {
+      number: 1,
+      ending: :theft,
+      blame: blame(5, 4),
+      haircut: :footstool,
+      snips: 10,
+      request: "Make me a thief, dear, and put it down to Maud. And leave him something to rest my feet on.",
+      praise: "Maud drove me to crime, and now I have it in writing. I shall read it to her with my feet up.",
+    },
+    Order {
+      number: 2,
+      ending: :haunting,
+      blame: blame(8, 6),
+      haircut: :bedsocks,
+      snips: 7,
+      request: "I'd like a ghost, and it's to be the Major's fault. Bedsocks for the dog, as it turns chilly.",
+      praise: "His wife, his fault, and four warm ankles. I've come over all gooseflesh, and I mean that kindly.",
+    },
+    Order {
+      number: 3,
+      ending: :courtship,
+      blame: blame(7, 3),
+      haircut: :duster,
+      snips: 7,
+      request: "A romance, please, on account of the butcher's bill. And a dog I can do the pelmets with.",
+      praise: "Married for forty pounds of chops, and a duster for the bottom drawer. I always was a romantic.",
     },
   ]
 }

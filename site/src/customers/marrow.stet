@@ -1,5 +1,6 @@
 // Miss Adeyemi, and how her marrow came to the village show.
 import ../customer { Customer, Moral, checked_story }
+import ../order { Order, blame }
 import ../story { Draft, opening, told }
 
 pub fn miss_adeyemi() -> Customer {
@@ -11,6 +12,7 @@ pub fn miss_adeyemi() -> Customer {
     greeting: "You'll have heard about my marrow. Well, you haven't heard it from me.",
     story: checked_story(incidents()),
     morals: morals(),
+    orders: orders(),
   }
 }
 
@@ -307,6 +309,38 @@ fn morals() -> List<Moral> {
       title: "On the Motion of Vegetables",
       protest: "They laughed at me at the Women's Institute, you know.",
       opinion: "It was science! And all this time I've been calling it gardening. I shall want that written up, with my name first.",
+    },
+  ]
+}
+
+fn orders() -> List<Order> {
+  [
+    Order {
+      number: 1,
+      ending: :miracle,
+      blame: blame(8, 2),
+      haircut: :bedsocks,
+      snips: 9,
+      request: "I'll have a miracle, brought on by the rain. And bedsocks, for the chapel floor is stone.",
+      praise: "The heavens opened, and then the marrow spoke. Bless you. He can kneel for hours in those.",
+    },
+    Order {
+      number: 2,
+      ending: :swindle,
+      blame: blame(17, 7),
+      haircut: :lion,
+      snips: 7,
+      request: "A swindle, with the cup hanging on my bet. Make him a lion who has known better days.",
+      praise: "The cup nobbled, the bet safe, and a lion with nothing behind him. He shall be our chairman.",
+    },
+    Order {
+      number: 3,
+      ending: :experiment,
+      blame: blame(9, 3),
+      haircut: :dandelion,
+      snips: 6,
+      request: "An experiment, please, arising from the hair restorer. I want him all brain, like a dandelion.",
+      praise: "From hair restorer to the mains, and the head of a professor. You shall have a footnote.",
     },
   ]
 }

@@ -1,0 +1,49 @@
+// What a customer can ask for, and whether a haircut gives it to her.
+import ./customer { tail }
+import ./haircut { Haircut, haircut_of }
+import ./prose { Prose }
+import ./slant { Slant }
+import ./tale { point_of, tell }
+import ./trim { Lean, Trim }
+import ./verdict { is_short }
+
+pub data Order {
+  // Each customer numbers her own, from 1.
+  key number: Int,
+  ending: Slant,
+  blame: Lean,
+  haircut: Haircut,
+  snips: Int,
+  // What she says when it's taken, and when she's shown it filled.
+  request: Prose,
+  praise: Prose,
+}
+
+// An order's author goes by the numbers that the tufts wear.
+pub fn blame(number: Int, cause: Int) -> Lean { Lean { at: number - 1, cause: cause - 1 } }
+
+pub type Condition = ending | blame | haircut | snips | length | tail
+
+pub fn Order.meets(self, condition: Condition, trim: Trim) -> Bool {
+  match condition {
+    :ending => point_of(tell(trim)) == @ending
+    :blame => trim.cause_of(@blame.at) == @blame.cause
+    :haircut => haircut_of(trim.remaining()) == @haircut
+    :snips => trim.cuts.size <= @snips
+    :length => is_short(trim)
+    :tail => trim.has(tail)
+  }
+}
+
+pub fn Order.is_filled(self, trim: Trim) -> Bool {
+  claim result
+    == (point_of(tell(trim)) == @ending
+      and trim.has(@blame.at)
+      and trim.cause_of(@blame.at) == @blame.cause
+      and haircut_of(trim.remaining()) == @haircut
+      and trim.cuts.size <= @snips
+      and trim.remaining().size <= 8
+      and trim.has(19))
+
+  Condition.all.all(condition => @meets(condition, trim))
+}
