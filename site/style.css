@@ -3,6 +3,7 @@
 @import "./styles/scene.css";
 @import "./styles/coat.css";
 @import "./styles/story.css";
+@import "./styles/orders.css";
 @import "./styles/tray.css";
 @import "./styles/finale.css";
 @import "./styles/shelf.css";

@@ -6,6 +6,8 @@ pub fn tuft(number: Int) -> Text { css(".tuft[data-tuft='{number}']") }
 
 pub fn line(number: Int) -> Text { css("[data-line='{number}']") }
 
+pub fn order_button(number: Int) -> Text { css("[data-order='{number}']") }
+
 // Nothing can be cut until its preview has been up for this long.
 pub fn glance() { wait(100ms) }
 
@@ -45,6 +47,15 @@ fn expect_only(tab: BrowserTab, selector: Str, numbers: [Int]) {
 pub fn effects(tab: BrowserTab) -> List<Text> { tab.texts(css(".effects li")) }
 
 pub fn causes(tab: BrowserTab) -> List<Text> { tab.texts(css(".causes li")) }
+
+pub fn taken_order(tab: BrowserTab) -> Int? {
+  taken = [1, 2, 3].filter(it => tab.has_text(order_button(it), "Drop order"))
+  expect taken.size <= 1 and tab.count(css(".taken")) == taken.size
+  expect tab.count(css(".condition")) == 6 * taken.size
+  taken.first()
+}
+
+pub fn met(tab: BrowserTab) -> List<Text> { tab.texts(css(".met .condition")) }
 
 // Whether these are all the group's arrows, each drawn from beside one tuft to beside the other.
 pub fn has_arrows(tab: BrowserTab, group: Str, arrows: [(Int, Int)]) -> Bool {

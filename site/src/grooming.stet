@@ -2,6 +2,7 @@
 // here, so the claims hold whatever the page's handlers do.
 import ./footing { settles_one_way }
 import ./forecast { Forecast }
+import ./order { Order }
 import ./trim { Trim }
 import ./verdict { is_short }
 
@@ -17,6 +18,8 @@ pub type Grooming {
   pub readonly trims: List<Trim>,
   // The haircuts that Start over has taken from each dog, with the latest last.
   wiped: List<List<Trim>>,
+  // The order that has been taken for each dog, if any has.
+  pub readonly orders: List<Order?>,
   pub readonly on_table: Int,
   // What would happen to the tuft that the scissors are open around.
   pub readonly preview: Forecast? = none,
@@ -25,7 +28,7 @@ pub type Grooming {
   pub readonly last_cut: Forecast? = none,
   pub readonly is_finished: Bool = false,
 }
-  claim 0 <= @on_table < @trims.size and @wiped.size == @trims.size
+  claim 0 <= @on_table < @trims.size and @wiped.size == @trims.size and @orders.size == @trims.size
   // A dog is only ever given back a haircut of its own story, and one that was worth taking back.
   claim every dog, haircuts in @wiped {
     every haircut in haircuts {
@@ -42,12 +45,13 @@ pub type Grooming {
   claim if @last_cut is some(cut) { @trims[@on_table].cuts.last() == cut.at }
   claim if @is_finished { is_short(@trims[@on_table]) }
 
-pub fn Grooming.new(take trims: List<Trim>, on_table: Int) -> Grooming {
-  require 0 <= on_table < trims.size
+pub fn Grooming.new(take trims: List<Trim>, take orders: List<Order?>, on_table: Int) -> Grooming {
+  require 0 <= on_table < trims.size and orders.size == trims.size
   claim result.trims == trims and result.on_table == on_table and is_at_rest(result)
   claim every haircuts in result.wiped { haircuts.is_empty() }
+  claim result.orders == orders
 
-  Grooming { wiped: List.filled(trims.size, List<Trim>()), trims, on_table }
+  Grooming { wiped: List.filled(trims.size, List<Trim>()), trims, orders, on_table }
 }
 
 // Nothing is aimed at, reported or being shown off.
@@ -55,9 +59,10 @@ spec fn is_at_rest(grooming: Grooming) -> Bool {
   grooming.preview is none and grooming.last_cut is none and not grooming.is_finished
 }
 
-// The same dog is on the table, and the others haven't been touched.
+// The same dog is on the table, the others haven't been touched, and every order stands.
 spec fn spares_the_others(before: Grooming, after: Grooming) -> Bool {
   after.on_table == before.on_table
+    and after.orders == before.orders
     and after.trims.size == before.trims.size
     and every dog, trim in before.trims {
       dog == before.on_table or (after.trims[dog] == trim and after.wiped[dog] == before.wiped[dog])
@@ -72,6 +77,19 @@ spec fn is_timed(before: Grooming, after: Grooming, now: MonotonicTime) -> Bool 
 }
 
 pub fn Grooming.trim(self) -> read Trim { @trims[@on_table] }
+
+pub fn Grooming.order(self) -> Order? { @orders[@on_table] }
+
+// None drops the order. She has stopped minding the last cut, and asks for the new order instead.
+pub fn Grooming.take_order(edit self, order: Order?) {
+  claim identical(self, Grooming { ..old self, orders: @orders, last_cut: @last_cut })
+  claim if @is_finished { identical(self, old self) } else { @order() == order }
+  claim every dog, other in old @orders { dog == @on_table or @orders[dog] == other }
+
+  if @is_finished { return }
+  @orders[@on_table] = order
+  @last_cut = none
+}
 
 pub fn Grooming.aim_at(edit self, at: Int, hand: Hand, now: MonotonicTime) {
   claim identical(self, Grooming {
@@ -189,6 +207,7 @@ pub fn Grooming.start_over(edit self) {
 pub fn Grooming.call_in(edit self, appointment: Int) {
   require 0 <= appointment < @trims.size
   claim @on_table == appointment and @trims == old @trims and @wiped == old @wiped
+  claim @orders == old @orders
   claim if appointment == old @on_table { identical(self, old self) } else { is_at_rest(self) }
 
   if appointment == @on_table { return }
@@ -205,7 +224,7 @@ pub fn Grooming.finish(edit self) {
 
 pub fn Grooming.keep_clipping(edit self) {
   claim is_at_rest(self) and @trims == old @trims and @on_table == old @on_table
-  claim @wiped == old @wiped
+  claim @wiped == old @wiped and @orders == old @orders
 
   @is_finished = false
   @last_cut = none

@@ -26,6 +26,11 @@ pub fn haircut_of(tufts: [Int]) -> Haircut {
   }
 }
 
+// A tuft counts toward the haircut that it would make by itself.
+pub fn Haircut.tufts(self) -> List<Int> {
+  List.filled_by(spots.size, at => at).filter(at => haircut_of([at]) == self)
+}
+
 fn tufts_in(region: Region, tufts: [Int]) -> Int { tufts.count(at => spots[at].region == region) }
 
 test haircut_of {

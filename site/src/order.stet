@@ -20,7 +20,7 @@ pub data Order {
 }
 
 // An order's author goes by the numbers that the tufts wear.
-pub fn blame(number: Int, cause: Int) -> Lean { Lean { at: number - 1, cause: cause - 1 } }
+pub fn leaning(number: Int, cause: Int) -> Lean { Lean { at: number - 1, cause: cause - 1 } }
 
 pub type Condition = ending | blame | haircut | snips | length | tail
 

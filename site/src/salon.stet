@@ -5,6 +5,7 @@ import ./customer { Customer }
 import ./customers
 import ./grooming { Grooming, Hand }
 import ./haircut { haircut_of }
+import ./order { Order }
 import ./prizes
 import ./tale { point_of, tell }
 import ./trim { Trim }
@@ -21,6 +22,8 @@ pub live point = point_of(@sentences)
 pub live tale_text = @sentences.map(it => it.text()).join(" ")
 pub live haircut = haircut_of(@trim.remaining())
 
+pub live order = @grooming.order()
+
 pub live is_finished = @grooming.is_finished
 pub live verdict = if @is_finished { some(Verdict(@customer, @trim)) } else { none }
 
@@ -29,7 +32,7 @@ pub live last_cut = @grooming.last_cut
 pub live can_undo = @grooming.can_undo()
 
 fn first_grooming(visitors: [Customer]) -> Grooming {
-  var first = Grooming(visitors.map(first_trim), visitors.find_where(is_in_address) else 0)
+  var first = Grooming(visitors.map(first_trim), List.filled<Order?>(visitors.size, none), visitors.find_where(is_in_address) else 0)
   if router.query("finished") == "yes" { first.finish() }
   first
 }
@@ -116,6 +119,8 @@ action reopen_scissors() {
 
   await sleep(400ms)
 }
+
+pub fn take_order(choice: Order?) { @grooming.take_order(choice) }
 
 pub fn undo() { @grooming.undo() }
 

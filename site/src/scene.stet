@@ -39,7 +39,9 @@ view Speech() {
       {verdict.opinion.join(" ")}
     </p>
   } else {
-    remark = salon.customer.remark(salon.trim, salon.point)
+    // She repeats her order whenever there's no fresh cut to protest at.
+    request = if salon.last_cut is none { salon.order?.request } else { none }
+    remark = request else salon.customer.remark(salon.trim, salon.point)
     <p class="speech" key={remark}>{remark}</p>
   }
 }

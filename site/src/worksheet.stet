@@ -1,5 +1,6 @@
 // The sheet beside the dog while it's being clipped.
 import icons { Icon }
+import ./order_pad { OrderPad }
 import ./ramble { Ramble }
 import ./salon
 import ./shelf { Shelf }
@@ -13,6 +14,7 @@ pub view Worksheet() {
     <h2>{salon.customer.title}</h2>
     <p class="point dye-{salon.point.dye.name}">"Sounds like {salon.point.label}"</p>
   </header>
+  <OrderPad/>
   <Ramble/>
   <Shelf/>
   <footer>

@@ -1,6 +1,6 @@
 // Mrs. Kowalski, and how the night ferry came to miss Ostend.
 import ../customer { Customer, Moral, checked_story }
-import ../order { Order, blame }
+import ../order { Order, leaning }
 import ../story { Draft, opening, told }
 
 pub fn mrs_kowalski() -> Customer {
@@ -270,7 +270,7 @@ fn orders() -> List<Order> {
     Order {
       number: 1,
       ending: :mutiny,
-      blame: blame(9, 6),
+      blame: leaning(9, 6),
       haircut: :footstool,
       snips: 8,
       request: "Give me a mutiny, and blame the duty on cheese. A captain needs a footstool, too.",
@@ -279,7 +279,7 @@ fn orders() -> List<Order> {
     Order {
       number: 2,
       ending: :espionage,
-      blame: blame(13, 7),
+      blame: leaning(13, 7),
       haircut: :dandelion,
       snips: 9,
       request: "A spy story, and they're after the microfilm. My contact will be looking for a dandelion.",
@@ -288,7 +288,7 @@ fn orders() -> List<Order> {
     Order {
       number: 3,
       ending: :smuggling,
-      blame: blame(8, 3),
+      blame: leaning(8, 3),
       haircut: :bedsocks,
       snips: 5,
       request: "A racket, and it's Harold who drove me to it. Bedsocks, with room for a small Brie. Quickly, now.",

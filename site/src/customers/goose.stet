@@ -1,6 +1,6 @@
 // Mrs. Pargeter, and what she did with the Major's goose.
 import ../customer { Customer, Moral, checked_story }
-import ../order { Order, blame }
+import ../order { Order, leaning }
 import ../story { Draft, opening, told }
 
 pub fn mrs_pargeter() -> Customer {
@@ -283,7 +283,7 @@ fn orders() -> List<Order> {
     Order {
       number: 1,
       ending: :theft,
-      blame: blame(5, 4),
+      blame: leaning(5, 4),
       haircut: :footstool,
       snips: 10,
       request: "Make me a thief, dear, and put it down to Maud. And leave him something to rest my feet on.",
@@ -292,7 +292,7 @@ fn orders() -> List<Order> {
     Order {
       number: 2,
       ending: :haunting,
-      blame: blame(8, 6),
+      blame: leaning(8, 6),
       haircut: :bedsocks,
       snips: 7,
       request: "I'd like a ghost, and it's to be the Major's fault. Bedsocks for the dog, as it turns chilly.",
@@ -301,7 +301,7 @@ fn orders() -> List<Order> {
     Order {
       number: 3,
       ending: :courtship,
-      blame: blame(7, 3),
+      blame: leaning(7, 3),
       haircut: :duster,
       snips: 7,
       request: "A romance, please, on account of the butcher's bill. And a dog I can do the pelmets with.",

@@ -1,6 +1,6 @@
 // Miss Adeyemi, and how her marrow came to the village show.
 import ../customer { Customer, Moral, checked_story }
-import ../order { Order, blame }
+import ../order { Order, leaning }
 import ../story { Draft, opening, told }
 
 pub fn miss_adeyemi() -> Customer {
@@ -318,7 +318,7 @@ fn orders() -> List<Order> {
     Order {
       number: 1,
       ending: :miracle,
-      blame: blame(8, 2),
+      blame: leaning(8, 2),
       haircut: :bedsocks,
       snips: 9,
       request: "I'll have a miracle, brought on by the rain. And bedsocks, for the chapel floor is stone.",
@@ -327,7 +327,7 @@ fn orders() -> List<Order> {
     Order {
       number: 2,
       ending: :swindle,
-      blame: blame(17, 7),
+      blame: leaning(17, 7),
       haircut: :lion,
       snips: 7,
       request: "A swindle, with the cup hanging on my bet. Make him a lion who has known better days.",
@@ -336,7 +336,7 @@ fn orders() -> List<Order> {
     Order {
       number: 3,
       ending: :experiment,
-      blame: blame(9, 3),
+      blame: leaning(9, 3),
       haircut: :dandelion,
       snips: 6,
       request: "An experiment, please, arising from the hair restorer. I want him all brain, like a dandelion.",

@@ -1,0 +1,65 @@
+// The customer's orders, and how the one that's been taken is coming along.
+import icons { Icon }
+import ./order { Condition, Order }
+import ./salon
+import ./verdict { short_tale }
+
+pub view OrderPad() {
+  <section class="order-pad" aria-label="Her orders">
+    <div class="orders">
+      for order in salon.customer.orders { <Choice order={order}/> }
+    </div>
+    if salon.order is some(order) { <Progress order={order}/> }
+  </section>
+}
+
+view Choice(order: Order) {
+  live is_taken = salon.order?.number == order.number
+
+  <button
+    class="plain order dye-{order.ending.dye.name}"
+    class.taken={@is_taken}
+    data-order={order.number}
+    on.click={salon.take_order(if @is_taken { none } else { order })}
+  >
+    <span>
+      <b>"{if @is_taken { "Drop" } else { "Take" }} order {order.number}"</b>
+      " "
+      <span>{order.ending.label}</span>
+    </span>
+  </button>
+}
+
+view Progress(order: Order) {
+  <ul class="conditions" aria-label="Conditions">
+    for condition in Condition.all {
+      is_met = order.meets(condition, salon.trim)
+      <li class.met={is_met}>
+        <Icon name={if is_met { icons.circle_check_big } else { icons.circle_dashed }}/>
+        <span class="sr-only">
+          if is_met { "Met: " } else { "Not met: " }
+        </span>
+        <span class="condition">{describe(order, condition, salon.trim.cuts.size)}</span>
+      </li>
+    }
+  </ul>
+  <p class="counted">
+    "Tufts "
+    for place, at in order.haircut.tufts() key at {
+      if place > 0 { ", " }
+      if salon.trim.has(at) { <b>"{at + 1}"</b> } else { <del>"{at + 1}"</del> }
+    }
+    " count toward that haircut. Keep more there than on any other part."
+  </p>
+}
+
+fn describe(order: Order, condition: Condition, snips_used: Int) -> Text {
+  match condition {
+    :ending => "Ending: {order.ending.label}"
+    :blame => "Blame: {order.blame.at + 1} leans on {order.blame.cause + 1}"
+    :haircut => "Haircut: {order.haircut.title}"
+    :snips => "{snips_used} of {order.snips} snips used"
+    :length => "{short_tale} tufts or fewer"
+    :tail => "Tip of the tail on"
+  }
+}

@@ -1,0 +1,40 @@
+.order-pad { display: grid; gap: 6px; padding: 8px 14px; border-bottom: 1px solid var(--edge); font-size: 0.85rem; line-height: 1.3 }
+.order-pad p { margin: 0 }
+
+.orders { display: grid; grid-template-columns: repeat(3, minmax(0, auto)); gap: 6px }
+
+.order {
+  display: flex;
+  align-items: center;
+  justify-content: center;
+  gap: 6px;
+  min-height: 2.75rem;
+  padding: 2px 4px;
+  border: 1px solid var(--curl);
+  border-radius: 10px;
+  font-size: inherit;
+  line-height: 1.2;
+  text-align: start;
+}
+
+.order b { display: block }
+.order.taken { background: var(--wool); box-shadow: inset 0 0 0 1px var(--curl); color: var(--ink) }
+
+.conditions { display: grid; grid: repeat(3, auto) / auto-flow auto; gap: 1px 6px; margin: 0; padding: 0; list-style: none }
+.conditions li { position: relative; display: flex; align-items: center; gap: 4px; margin: 0 }
+.conditions svg { flex: none; width: 1.1em; height: 1.1em }
+.conditions .met { color: light-dark(#176b4d, #7fd6b0) }
+
+.counted { color: var(--muted-foreground); font-size: 0.92em }
+.counted b { color: var(--foreground) }
+
+@media (width < 1180px) {
+  .order-pad { padding-inline: 10px; font-size: 0.76rem }
+}
+
+/* The story keeps a few lines in a low window. An order's conditions say what the shelf's words did. */
+@media (width >= 860px) and (560px <= height < 760px) {
+  .sheet:has(.conditions) .shelf { padding-block: 4px }
+  .sheet:has(.conditions) .shelf p { display: none }
+  .sheet:has(.conditions) .shelf svg { width: 18px; height: 24px }
+}
