@@ -1,22 +1,27 @@
 // A haircut as it's written in the page's address: the tufts that were cut, in order, as "1-4-12".
+// An order goes by its number.
 import ./customer { Customer }
 import ./grooming { Grooming }
+import ./order { Order }
 import ./story { Story }
 import ./trim { Trim }
 
-pub fn link_to(customer: Customer, trim: Trim, is_finished: Bool) -> Text {
+pub fn link_to(customer: Customer, order: Order?, trim: Trim, is_finished: Bool) -> Text {
   var link = "/?story={customer.id}"
+  if order is some(taken) { link += "&order={taken.number}" }
   if not trim.cuts.is_empty() { link += "&cuts={write_cuts(trim)}" }
   if is_finished { link += "&finished=yes" }
   link
 }
 
-// The cuts of each dog that isn't on the table, under its story's id, as in "&goose=1-4".
-pub fn waiting_cuts(customers: [Customer], grooming: Grooming) -> Text {
+// Each dog that isn't on the table, under its story's id, as in "&goose-order=2&goose=1-4".
+pub fn waiting_dogs(customers: [Customer], grooming: Grooming) -> Text {
   var query = ""
   for dog, trim in grooming.trims {
-    if dog == grooming.on_table or trim.cuts.is_empty() { continue }
-    query += "&{customers[dog].id}={write_cuts(trim)}"
+    if dog == grooming.on_table { continue }
+    id = customers[dog].id
+    if grooming.orders[dog] is some(order) { query += "&{id}-order={order.number}" }
+    if not trim.cuts.is_empty() { query += "&{id}={write_cuts(trim)}" }
   }
 
   query
@@ -32,4 +37,8 @@ pub fn read_cuts(story: Story, cuts: Str) -> Trim {
   }
 
   trim
+}
+
+pub fn read_order(customer: Customer, number: Str) -> Order? {
+  customer.orders.first_where(order => "{order.number}" == number)
 }

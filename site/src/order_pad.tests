@@ -44,7 +44,7 @@ test "the keys take, swap and drop an order" {
   expect taken_order(tab) is none and tab.is_disabled("Undo")
 }
 
-test "Start over and Undo keep the order, and each dog has its own" {
+test "Start over and Undo keep the order, and each dog has its own through a reload" {
   tab = open_tab("/?story=goose&cuts=3")
   tab.click(order_button(1))
   tab.click("Start over")
@@ -55,8 +55,25 @@ test "Start over and Undo keep the order, and each dog has its own" {
   tab.click("Mrs. Kowalski")
   expect taken_order(tab) is none
   tab.click(order_button(3))
+  expect tab.address() == "/?story=ferry&order=3&goose-order=2&goose=3"
+  tab.reload()
+  expect taken_order(tab) == 3
   tab.click("Mrs. Pargeter")
   expect taken_order(tab) == 2
+  tab.click("Miss Adeyemi")
+  expect taken_order(tab) is none
+}
+
+test "an address that has anything but 1, 2 or 3 takes no order" {
+  number = each("4", "x", "0", "", "-1", "02", "%2B2", "2.0", "2-3", "%202")
+  tab = open_tab("/?story=goose&order={number}&ferry-order={number}")
+  expect taken_order(tab) is none and tab.address() == "/?story=goose"
+}
+
+test "a copied link has its own dog's order, and no other's" {
+  tab = open_tab("/?story=ferry&order=3&cuts=1-4-5-6-10&finished=yes&goose-order=1")
+  tab.click("Copy tale and link")
+  expect (tab.copied() else "").ends_with("/?story=ferry&order=3&cuts=1-4-5-6-10&finished=yes")
 }
 
 test "an order forbids no cut, a tuft that falls with one is free, and Undo gives a snip back" {

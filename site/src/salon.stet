@@ -1,6 +1,6 @@
 // The page's state: whose dog is on the table, and how far the haircut has got.
 import router
-import ./bookmark { link_to, read_cuts, waiting_cuts }
+import ./bookmark { link_to, read_cuts, read_order, waiting_dogs }
 import ./customer { Customer }
 import ./customers
 import ./grooming { Grooming, Hand }
@@ -32,7 +32,7 @@ pub live last_cut = @grooming.last_cut
 pub live can_undo = @grooming.can_undo()
 
 fn first_grooming(visitors: [Customer]) -> Grooming {
-  var first = Grooming(visitors.map(first_trim), List.filled<Order?>(visitors.size, none), visitors.find_where(is_in_address) else 0)
+  var first = Grooming(visitors.map(first_trim), visitors.map(first_order), visitors.find_where(is_in_address) else 0)
   if router.query("finished") == "yes" { first.finish() }
   first
 }
@@ -44,9 +44,14 @@ fn first_trim(visitor: Customer) -> Trim {
   read_cuts(visitor.story, cuts else "")
 }
 
+fn first_order(visitor: Customer) -> Order? {
+  number = router.query(if is_in_address(visitor) { "order" } else { "{visitor.id}-order" })
+  read_order(visitor, try number)
+}
+
 // This is what a friend is sent. The page's own address has the waiting dogs too.
-pub live link = link_to(@customer, @trim, @is_finished)
-live address = @link + waiting_cuts(@appointments, @grooming)
+pub live link = link_to(@customer, @order, @trim, @is_finished)
+live address = @link + waiting_dogs(@appointments, @grooming)
 
 // The address follows the haircuts, so that they outlast a reload. Back can put an older one there.
 task keep_address {
