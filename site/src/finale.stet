@@ -2,11 +2,13 @@
 import browser
 import icons { Icon }
 import widgets/toasts
+import ./order_pad { Reply }
 import ./salon
 import ./shelf { Shelf }
 import ./verdict { Verdict }
 
 pub view Finale(verdict: Verdict) {
+  if salon.order is some(order) { <Reply order={order}/> }
   <article class="finale dye-{verdict.point.dye.name}">
     <p class="point">"It was {verdict.point.label}"</p>
     <h2 id="tale-title" tabindex="-1">{verdict.title}</h2>

@@ -215,11 +215,16 @@ pub fn Grooming.call_in(edit self, appointment: Int) {
   @on_table = appointment
 }
 
-pub fn Grooming.finish(edit self) {
+// Returns the order whose medal the haircut has earned, if it has earned one.
+pub fn Grooming.finish(edit self) -> Order? {
   claim identical(self, Grooming { ..old self, preview: none, is_finished: is_short(old @trim()) })
+  claim (result is not none) == (@order() is some(order) and order.is_filled(@trim()))
+  claim if result is not none { result == @order() and @is_finished }
 
   @look_away()
   @is_finished = is_short(@trim())
+  order = try @order()
+  if order.is_filled(@trim()) { order } else { none }
 }
 
 pub fn Grooming.keep_clipping(edit self) {

@@ -47,3 +47,33 @@ pub fn Order.is_filled(self, trim: Trim) -> Bool {
 
   Condition.all.all(condition => @meets(condition, trim))
 }
+
+pub fn Order.missed(self, trim: Trim) -> List<Condition> {
+  claim every condition: Condition { result.has(condition) == not @meets(condition, trim) }
+  claim result.is_empty() == @is_filled(trim)
+
+  Condition.all.filter(condition => not @meets(condition, trim))
+}
+
+// What she says about the order when she's shown the dog.
+pub fn Order.reply(self, trim: Trim) -> List<Prose> {
+  claim if @is_filled(trim) {
+    result == [@praise]
+  } else {
+    result == @missed(trim).map(condition => @complaint(condition, trim))
+  }
+
+  if @is_filled(trim) { return [@praise] }
+  @missed(trim).map(condition => @complaint(condition, trim))
+}
+
+fn Order.complaint(self, condition: Condition, trim: Trim) -> Prose {
+  match condition {
+    :ending => "The ending was to be {@ending.label}."
+    :blame => "I wanted the blame for {@blame.at + 1} laid on {@blame.cause + 1}."
+    :haircut => "The haircut I asked for was {@haircut.title}."
+    :snips => "I counted {trim.cuts.size} snips, and I'm only paying for {@snips}."
+    :length => "There are far too many tufts on him."
+    :tail => "You've had the tip of his tail off."
+  }
+}

@@ -56,6 +56,6 @@ test "the six conditions keep to the plain account" (
   order = customers.all()[guest].orders[place]
   trim = clipped(guest, filling_cuts[guest][place][skipped..] + more)
   missed = plain_orders[guest][place].missed(plain_copy(trim))
-  expect Condition.all.filter(it => not order.meets(it, trim)).map(it => Text(it.name)) == missed
+  expect order.missed(trim).map(it => Text(it.name)) == missed
   expect order.is_filled(trim) == missed.is_empty()
 }

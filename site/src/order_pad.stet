@@ -1,6 +1,7 @@
 // The customer's orders, and how the one that's been taken is coming along.
 import icons { Icon }
 import ./order { Condition, Order }
+import ./prizes
 import ./salon
 import ./verdict { short_tale }
 
@@ -22,6 +23,7 @@ view Choice(order: Order) {
     data-order={order.number}
     on.click={salon.take_order(if @is_taken { none } else { order })}
   >
+    <Medal order={order}/>
     <span>
       <b>"{if @is_taken { "Drop" } else { "Take" }} order {order.number}"</b>
       " "
@@ -62,4 +64,33 @@ fn describe(order: Order, condition: Condition, snips_used: Int) -> Text {
     :length => "{short_tale} tufts or fewer"
     :tail => "Tip of the tail on"
   }
+}
+
+// This takes the pad's place once the owner has been shown the dog.
+pub view Reply(order: Order) {
+  live outcome = if order.is_filled(salon.trim) { "filled" } else { "not filled" }
+
+  <section class="reply" aria-label="Her order" role="status">
+    <Medal order={order}/>
+    <p>
+      <b>"Order {order.number}, {@outcome}"</b>
+      <span class="words">"“{order.reply(salon.trim).join(" ")}”"</span>
+    </p>
+  </section>
+}
+
+view Medal(order: Order) {
+  live is_won = prizes.has_medal(salon.customer.id, order)
+
+  <svg
+    class="medal dye-{order.ending.dye.name}"
+    class.awarded={@is_won}
+    viewBox="-20 -36 40 56"
+    role="img"
+    aria-label={if @is_won { "Medal won" } else { "Medal not won yet" }}
+  >
+    <path class="medal-ribbon" d="M -15 -34 H 15 L 7 -14 H -7 Z"/>
+    <circle class="medal-disc" r="17"/>
+    <path class="medal-tick" d="M -8 0 L -2 7 L 8 -7"/>
+  </svg>
 }

@@ -39,7 +39,7 @@ test "the keys take, swap and drop an order" {
   expect taken_order(tab) == 1
   tab.press("tab")
   tab.press("space")
-  expect taken_order(tab) == 2 and tab.is_focused("Drop order 2 a haunting")
+  expect taken_order(tab) == 2 and tab.is_focused(order_button(2))
   tab.press("enter")
   expect taken_order(tab) is none and tab.is_disabled("Undo")
 }

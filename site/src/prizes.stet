@@ -1,7 +1,8 @@
-// The rosettes that have been won in this browser. No two stories share a slant, so a slant is
-// enough to name one.
+// The rosettes and medals that have been won in this browser. No two stories share a slant, so a
+// slant is enough to name a rosette.
 import json { Json }
 import storage
+import ./order { Order }
 import ./slant { Slant }
 
 data Prizes { won: List<Text> = [] }
@@ -13,4 +14,17 @@ pub fn has_won(slant: Slant) -> Bool { @prizes.value.won.has(slant.name) }
 
 pub fn award(slant: Slant) {
   @prizes.change(it => if not it.won.has(slant.name) { it.won.push(slant.name) })
+}
+
+// These have a slot of their own, or a tab that's been open since before medals would drop them as
+// it saved a rosette.
+live medals = storage.slot("shaggy-dog-medals", Prizes {})
+
+fn medal_name(story: Str, order: Order) -> Text { "{story}-{order.number}" }
+
+pub fn has_medal(story: Str, order: Order) -> Bool { @medals.value.won.has(medal_name(story, order)) }
+
+pub fn award_medal(story: Str, order: Order) {
+  name = medal_name(story, order)
+  @medals.change(it => if not it.won.has(name) { it.won.push(name) })
 }

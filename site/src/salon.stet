@@ -33,7 +33,7 @@ pub live can_undo = @grooming.can_undo()
 
 fn first_grooming(visitors: [Customer]) -> Grooming {
   var first = Grooming(visitors.map(first_trim), visitors.map(first_order), visitors.find_where(is_in_address) else 0)
-  if router.query("finished") == "yes" { first.finish() }
+  if router.query("finished") == "yes" { _ = first.finish() }
   first
 }
 
@@ -134,7 +134,7 @@ pub fn start_over() { @grooming.start_over() }
 pub fn call_in(appointment: Int) { @grooming.call_in(appointment) }
 
 pub fn finish() {
-  @grooming.finish()
+  if @grooming.finish() is some(filled) { prizes.award_medal(@customer.id, filled) }
   if @verdict is some(earned) and earned.wins_rosette { prizes.award(earned.point) }
 }
 

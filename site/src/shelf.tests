@@ -3,7 +3,7 @@ import ./groomer { clip }
 
 with test_tabs
 
-fn rosettes(tab: BrowserTab) -> List<Text> {
+pub fn rosettes(tab: BrowserTab) -> List<Text> {
   tab.texts(css(".shelf .won")).map(it => it.replace("(Won)", "").trim())
 }
 

@@ -28,8 +28,25 @@
 .counted { color: var(--muted-foreground); font-size: 0.92em }
 .counted b { color: var(--foreground) }
 
+.reply { display: flex; align-items: center; gap: 14px; padding: 12px 20px; border-bottom: 1px solid var(--edge); font-size: 0.85rem }
+.reply p { margin: 0 }
+.reply .words { display: block; font-style: italic }
+.reply .medal { width: 2.2rem }
+
+/* Until it's won, a medal is only an outline. */
+.medal { flex: none; width: 1.6em; fill: none; stroke: var(--curl); stroke-width: 2.5; stroke-linejoin: round }
+.medal-tick { display: none }
+.awarded { stroke: var(--ink) }
+.awarded .medal-ribbon { fill: var(--curl) }
+.awarded .medal-disc { fill: #f5c542 }
+.awarded .medal-tick { display: inline; stroke-width: 4; stroke-linecap: round }
+.reply .awarded { animation: pin-on 0.6s cubic-bezier(0.3, 1.8, 0.5, 1) }
+
 @media (width < 1180px) {
   .order-pad { padding-inline: 10px; font-size: 0.76rem }
+  .orders, .order { gap: 3px }
+  .order { padding-inline: 2px }
+  .order .medal { width: 1.3em }
 }
 
 /* The story keeps a few lines in a low window. An order's conditions say what the shelf's words did. */
