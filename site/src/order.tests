@@ -44,7 +44,7 @@ test "every order can be filled" {
   expect customers.all()[guest].orders[place].is_filled(clipped(guest, filling_cuts[guest][place]))
 }
 
-type TuftNumber = Int where 1 <= it <= 20
+pub type TuftNumber = Int where 1 <= it <= 20
 
 // Few haircuts come near an order by chance, so these start from a part of one that fills it.
 test "the six conditions keep to the plain account" (

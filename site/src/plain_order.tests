@@ -53,3 +53,22 @@ pub fn PlainOrder.missed(self, dog: PlainStory) -> List<Text> {
   if not left.has(20) { missed.push("tail") }
   missed
 }
+
+// Tries every cut in every order, which is only bearable with a few snips left.
+fn PlainOrder.can_be_filled(self, dog: PlainStory) -> Bool {
+  if dog.clipped.size > @snips { return false }
+  left = dog.standing()
+  (left.size <= 8 and @missed(dog).is_empty()) or left.any(it => @can_be_filled(dog.without(it)))
+}
+
+pub fn PlainOrder.hint(self, dog: PlainStory) -> Text {
+  if @missed(dog).is_empty() { return "show" }
+  if dog.standing().first_where(it => @can_be_filled(dog.without(it))) is some(number) {
+    return "clip {number}"
+  }
+
+  var earlier = copy dog
+  while not @can_be_filled(earlier) { _ = earlier.clipped.pop() else panic("it can't be filled") }
+
+  "undo {dog.clipped.size - earlier.clipped.size}"
+}
