@@ -55,6 +55,8 @@ pub fn taken_order(tab: BrowserTab) -> Int? {
   taken.first()
 }
 
+pub fn shown_hint(tab: BrowserTab) -> Text { tab.texts(css(".hint p")).join("") }
+
 pub fn met(tab: BrowserTab) -> List<Text> { tab.texts(css(".met .condition")) }
 
 // Whether these are all the group's arrows, each drawn from beside one tuft to beside the other.

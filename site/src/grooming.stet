@@ -2,6 +2,7 @@
 // here, so the claims hold whatever the page's handlers do.
 import ./footing { settles_one_way }
 import ./forecast { Forecast }
+import ./hint { Hint }
 import ./order { Order }
 import ./trim { Trim }
 import ./verdict { is_short }
@@ -26,6 +27,7 @@ pub type Grooming {
   pub readonly aimed_by: Hand = :pointer,
   pub readonly previewed_since: MonotonicTime = MonotonicTime.distant_past(),
   pub readonly last_cut: Forecast? = none,
+  pub readonly hint: Hint? = none,
   pub readonly is_finished: Bool = false,
 }
   claim 0 <= @on_table < @trims.size and @wiped.size == @trims.size and @orders.size == @trims.size
@@ -43,13 +45,17 @@ pub type Grooming {
       and preview == Forecast(@trims[@on_table], preview.at)
   }
   claim if @last_cut is some(cut) { @trims[@on_table].cuts.last() == cut.at }
+  // So is a hint, and about the order that it has now.
+  claim if @hint is some(hint) {
+    @orders[@on_table] is some(order) and hint == Hint(order, @trims[@on_table])
+  }
   claim if @is_finished { is_short(@trims[@on_table]) }
 
 pub fn Grooming.new(take trims: List<Trim>, take orders: List<Order?>, on_table: Int) -> Grooming {
   require 0 <= on_table < trims.size and orders.size == trims.size
   claim result.trims == trims and result.on_table == on_table and is_at_rest(result)
   claim every haircuts in result.wiped { haircuts.is_empty() }
-  claim result.orders == orders
+  claim result.orders == orders and result.hint is none
 
   Grooming { wiped: List.filled(trims.size, List<Trim>()), trims, orders, on_table }
 }
@@ -82,13 +88,21 @@ pub fn Grooming.order(self) -> Order? { @orders[@on_table] }
 
 // None drops the order. She has stopped minding the last cut, and asks for the new order instead.
 pub fn Grooming.take_order(edit self, order: Order?) {
-  claim identical(self, Grooming { ..old self, orders: @orders, last_cut: @last_cut })
-  claim if @is_finished { identical(self, old self) } else { @order() == order }
+  claim identical(self, Grooming { ..old self, orders: @orders, last_cut: @last_cut, hint: @hint })
+  claim if @is_finished { identical(self, old self) } else { @order() == order and @hint is none }
   claim every dog, other in old @orders { dog == @on_table or @orders[dog] == other }
 
   if @is_finished { return }
   @orders[@on_table] = order
   @last_cut = none
+  @hint = none
+}
+
+pub fn Grooming.ask_for_hint(edit self) {
+  claim identical(self, Grooming { ..old self, hint: @hint })
+  claim (@hint is none) == (@order() is none)
+
+  if @order() is some(order) { @hint = Hint(order, @trim()) }
 }
 
 pub fn Grooming.aim_at(edit self, at: Int, hand: Hand, now: MonotonicTime) {
@@ -135,6 +149,7 @@ pub fn Grooming.press(edit self, at: Int, hand: Hand, now: MonotonicTime) -> Boo
   claim is_timed(old self, self, now)
   claim spares_the_others(old self, self) and @is_finished == old @is_finished
   claim @wiped == old @wiped
+  claim if result { @hint is none } else { @hint == old @hint }
   claim if result {
     @trim() == (old @trim()).without(at) and @preview is none and @last_cut == old @preview
   } else {
@@ -157,6 +172,7 @@ pub fn Grooming.press(edit self, at: Int, hand: Hand, now: MonotonicTime) -> Boo
   }
 
   @last_cut = @preview.take()
+  @hint = none
   @trims[@on_table].clip(at)
   true
 }
@@ -179,8 +195,11 @@ pub fn Grooming.undo(edit self) {
 
   // Undo is offered just when it does something.
   claim (old self).can_undo() == (@trim().cuts != cuts)
+  claim if (old self).can_undo() { @hint is none } else { @hint == old @hint }
 
   @keep_clipping()
+  if not @can_undo() { return }
+  @hint = none
   if @trim().cuts.is_empty() and @wiped[@on_table].pop() is some(haircut) {
     @trims[@on_table] = haircut
   } else {
@@ -198,8 +217,11 @@ pub fn Grooming.start_over(edit self) {
       old @wiped[@on_table] + [old @trim()]
     }
 
+  claim if old @trim().cuts.is_empty() { @hint == old @hint } else { @hint is none }
+
   @keep_clipping()
   if @trim().cuts.is_empty() { return }
+  @hint = none
   @wiped[@on_table].push(@trim())
   @trims[@on_table] = Trim(@trim().story)
 }
@@ -207,11 +229,12 @@ pub fn Grooming.start_over(edit self) {
 pub fn Grooming.call_in(edit self, appointment: Int) {
   require 0 <= appointment < @trims.size
   claim @on_table == appointment and @trims == old @trims and @wiped == old @wiped
-  claim @orders == old @orders
+  claim @orders == old @orders and (appointment == old @on_table or @hint is none)
   claim if appointment == old @on_table { identical(self, old self) } else { is_at_rest(self) }
 
   if appointment == @on_table { return }
   @keep_clipping()
+  @hint = none
   @on_table = appointment
 }
 
@@ -229,7 +252,7 @@ pub fn Grooming.finish(edit self) -> Order? {
 
 pub fn Grooming.keep_clipping(edit self) {
   claim is_at_rest(self) and @trims == old @trims and @on_table == old @on_table
-  claim @wiped == old @wiped and @orders == old @orders
+  claim @wiped == old @wiped and @orders == old @orders and @hint == old @hint
 
   @is_finished = false
   @last_cut = none

@@ -1,5 +1,6 @@
 // The customer's orders, and how the one that's been taken is coming along.
 import icons { Icon }
+import ./hint { Hint }
 import ./order { Condition, Order }
 import ./prizes
 import ./salon
@@ -53,6 +54,18 @@ view Progress(order: Order) {
     }
     " count toward that haircut. Keep more there than on any other part."
   </p>
+  <div class="hint">
+    <button class="small" on.click={salon.ask_for_hint()}><Icon name={icons.lightbulb}/>"Hint"</button>
+    <p role="status">if salon.hint is some(hint) { {advice(hint)} }</p>
+  </div>
+}
+
+fn advice(hint: Hint) -> Text {
+  match hint {
+    :show_owner => "It's filled. Show the owner."
+    :clip(at) => "Clip {at + 1}."
+    :undo(count) => "No further cuts can fill it. Undo {count.with_noun("cut", "cuts")}."
+  }
 }
 
 fn describe(order: Order, condition: Condition, snips_used: Int) -> Text {

@@ -23,6 +23,7 @@ pub live tale_text = @sentences.map(it => it.text()).join(" ")
 pub live haircut = haircut_of(@trim.remaining())
 
 pub live order = @grooming.order()
+pub live hint = @grooming.hint
 
 pub live is_finished = @grooming.is_finished
 pub live verdict = if @is_finished { some(Verdict(@customer, @trim)) } else { none }
@@ -126,6 +127,8 @@ action reopen_scissors() {
 }
 
 pub fn take_order(choice: Order?) { @grooming.take_order(choice) }
+
+pub fn ask_for_hint() { @grooming.ask_for_hint() }
 
 pub fn undo() { @grooming.undo() }
 

@@ -28,6 +28,11 @@
 .counted { color: var(--muted-foreground); font-size: 0.92em }
 .counted b { color: var(--foreground) }
 
+/* The answer goes beside its button, or the story would move as it came and went. */
+.hint { display: flex; align-items: center; gap: 8px }
+.hint button { flex: none }
+.hint p { font-weight: 700 }
+
 .reply { display: flex; align-items: center; gap: 14px; padding: 12px 20px; border-bottom: 1px solid var(--edge); font-size: 0.85rem }
 .reply p { margin: 0 }
 .reply .words { display: block; font-style: italic }
