@@ -1,12 +1,13 @@
 #!/usr/bin/env node
 // A phone, held either way, shows the whole dog as the page opens and through any preview, with all of
-// the preview's words and Snip. The story and the buttons can still be reached.
+// the preview's words and Snip. The story and the buttons can still be reached, and with an order
+// taken, its conditions and Hint.
 import assert from "node:assert/strict"
 import { setTimeout as sleep } from "node:timers/promises"
 import { withTab } from "./chromium.mjs"
-import { lineNumbers, longPreviews, open, touchTuft, untilAimedAt, useScreen } from "./groomer.mjs"
+import { lineNumbers, longPreviews, open, touchTuft, until, untilAimedAt, useScreen } from "./groomer.mjs"
 
-const sizes = [[844, 390], [667, 375], [568, 320], [740, 300], [932, 430], [360, 740]]
+const sizes = [[844, 390], [667, 375], [568, 320], [740, 300], [932, 430], [360, 740], [390, 844]]
 
 // She has most to say about this one, which leaves least room for the dog.
 const finished = "/?story=goose&cuts=1-3-4-9-10-12-20&finished=yes"
@@ -51,6 +52,36 @@ async function checkPage(tab, screen, address, numbers) {
   await expectSeen(tab, "[data-line]", `${where}, even by scrolling`, true)
 }
 
+async function tap(tab, selector) {
+  const point = await tab.run(selector => {
+    const part = document.querySelector(selector)
+    part.scrollIntoView({ block: "start" })
+    const box = part.getBoundingClientRect()
+    return { x: box.x + box.width / 2, y: box.y + box.height / 2 }
+  }, selector)
+
+  await tab.send("Input.dispatchTouchEvent", { type: "touchStart", touchPoints: [point] })
+  await tab.send("Input.dispatchTouchEvent", { type: "touchEnd", touchPoints: [] })
+}
+
+// Tuft 10 has the most causes, and its preview stays open throughout.
+async function checkOrder(tab, screen) {
+  const where = `an order at ${screen.width} by ${screen.height}`
+  const textOf = selector => tab.run(it => document.querySelector(it)?.textContent, selector)
+  await open(tab, "/?story=goose&order=1")
+  await touchTuft(tab, screen, 10, false)
+  await untilAimedAt(tab, 10)
+  assert.equal(await tab.run(() => document.querySelectorAll(".causes li").length), 5)
+  await expectSeen(tab, `${dog}, .quoted, .causes li, .effects li, .tray button`, where)
+  await expectSeen(tab, ".order, .conditions li, .counted, .hint button", `${where}, even by scrolling`, true)
+
+  await tap(tab, ".hint button")
+  await until(async () => await textOf(".hint p") === "Clip 1.", `the hint for ${where}`)
+  await expectSeen(tab, `${dog}, .hint p, .tray button`, `${where}, after Hint`)
+  await tap(tab, `[data-order="2"]`)
+  await until(async () => await textOf(".taken b") === "Drop order 2", `a swap of ${where}`)
+}
+
 // A small window gets the same layout, and there a preview may rise over the line that opened it.
 async function checkMouse(tab, screen) {
   await useScreen(tab, screen)
@@ -78,6 +109,11 @@ await withTab(async tab => {
     await checkPage(tab, screen, "/?story=goose")
     for (const story of ["marrow", "ferry"]) await checkPage(tab, screen, `/?story=${story}`, [])
     for (const [address, number] of longPreviews) await checkPage(tab, screen, address, [number])
+    for (const [place, [address, number]] of longPreviews.entries()) {
+      await checkPage(tab, screen, `${address}&order=${place % 3 + 1}`, [number])
+    }
+
+    await checkOrder(tab, screen)
     await open(tab, finished)
     await expectSeen(tab, `${dog}, .speech, .sheet > footer button`, `the finished tale at ${width} by ${height}`)
   }

@@ -55,7 +55,9 @@
 }
 
 /* The story keeps a few lines in a low window. An order's conditions say what the shelf's words did. */
-@media (width >= 860px) and (560px <= height < 760px) {
+@media (width >= 860px) and (height < 760px) {
+  .sheet:has(.conditions) { overflow-y: auto }
+  .sheet:has(.conditions) .ramble { min-height: 6rem }
   .sheet:has(.conditions) .shelf { padding-block: 4px }
   .sheet:has(.conditions) .shelf p { display: none }
   .sheet:has(.conditions) .shelf svg { width: 18px; height: 24px }

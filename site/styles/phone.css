@@ -59,6 +59,14 @@
   .scene.finished, .finished + .tray { position: static; box-shadow: none }
 }
 
+/* The narrowest phones can spare no more height for a preview's causes. */
+@media (width < 360px) {
+  .tray { gap: 3px; padding: 6px 8px }
+  .tray .words { font-size: 0.88rem; line-height: 1.2 }
+  .effects { gap: 3px }
+  .effects li { padding: 0 6px }
+}
+
 /* A preview that rose over the mouse would take it off its line, and close itself. */
 @media (width < 860px) and (not (pointer: coarse)) {
   .salon:has(.line-of-story:hover) .tray:has(.quoted) { pointer-events: none }
