@@ -1,4 +1,5 @@
-// The brief's three rules, read back from the page after any cuts to any story.
+// The brief's three rules, read back from the page after any cuts to any story, with any order
+// or none.
 import test_tabs { BrowserTab, css, open_tab }
 import ./customers
 import ./groomer { clip, marked, numbers_in, standing, tuft }
@@ -8,10 +9,12 @@ import ./story { Story }
 with test_tabs
 
 type Guest = Int where 0 <= it < 3
+type OrderNumber = Int where 0 <= it <= 3
 type TuftNumber = Int where 1 <= it <= 20
 
-fn open_with_cuts(guest: Guest, cuts: [TuftNumber]) -> BrowserTab {
-  open_tab("/?story={customers.all()[guest].id}&cuts={cuts.map(it => "{it}").join("-")}")
+fn open_with_cuts(guest: Guest, order: OrderNumber, cuts: [TuftNumber]) -> BrowserTab {
+  story = customers.all()[guest].id
+  open_tab("/?story={story}&order={order}&cuts={cuts.map(it => "{it}").join("-")}")
 }
 
 // Whether a line's first words are justified by the lines above it.
@@ -29,11 +32,12 @@ fn is_explained(story: Story, number: Int, above: [Int], words: Str) -> Bool {
 
 test "every line is an opening or names a cause above it, and nothing else says because or so" (
   guest: Guest,
+  order: OrderNumber,
   cuts: List<TuftNumber>,
 ) {
   set_time_limit(120s)
   story = customers.all()[guest].story
-  tab = open_with_cuts(guest, cuts)
+  tab = open_with_cuts(guest, order, cuts)
   numbers = numbers_in(tab, ".ramble .puff")
   for place, words in tab.texts(css(".ramble .words")) {
     expect is_explained(story, numbers[place], numbers[..place], words)
@@ -47,9 +51,14 @@ test "every line is an opening or names a cause above it, and nothing else says 
   }
 }
 
-test "what falls is exactly what was marked" (guest: Guest, cuts: List<TuftNumber>, pick: u8) {
+test "what falls is exactly what was marked" (
+  guest: Guest,
+  order: OrderNumber,
+  cuts: List<TuftNumber>,
+  pick: u8,
+) {
   set_time_limit(120s)
-  tab = open_with_cuts(guest, cuts)
+  tab = open_with_cuts(guest, order, cuts)
   before = standing(tab)
   if before.is_empty() { return }
   number = before[Int(pick) % before.size]

@@ -2,7 +2,11 @@
 // compared with a plain account of what it should show.
 import test_tabs { BrowserTab, css, open_tab, role, wait }
 import ./customers
-import ./groomer { effects, glance, has_arrows, line, marked, numbers_in, standing, tuft }
+import ./groomer {
+  effects, glance, has_arrows, line, marked, numbers_in, order_button, shown_hint, standing, tuft,
+}
+import ./order { Third }
+import ./plain_order { PlainOrder, plain_orders }
 import ./plain_story { PlainStory, count_linking_words, count_word }
 import ./preview { expect_preview, expect_report }
 
@@ -22,6 +26,8 @@ type Step =
   | call_in(Guest)
   | finish_or_resume
   | reload
+  | toggle_order(Third)
+  | ask_for_hint
 
 type Steps = List<Step> where it.size <= 12
 
@@ -29,13 +35,18 @@ type Visit {
   dogs: List<PlainStory>,
   // Each dog as it was before each cut or Start over that can be taken back.
   pasts: List<List<PlainStory>> = [[], [], []],
+  orders: List<Int?> = [none, none, none],
   guest: Guest,
+  // The dog that a hint was given for, until it, its order or the customer changes.
+  hinted: PlainStory? = none,
   aim: Int? = none,
   has_report: Bool = false,
   is_finished: Bool = false,
 }
 
 fn Visit.dog(self) -> PlainStory { @dogs[@guest] }
+
+fn Visit.order(self) -> PlainOrder? { plain_orders[@guest][try @orders[@guest]] }
 
 fn Visit.pick(self, pick: u8) -> Int? {
   left = @dog().standing()
@@ -53,7 +64,9 @@ fn Visit.press(edit self, number: Int) {
   }
 }
 
-fn Visit.rest(edit self) { self = Visit { dogs: @dogs, pasts: @pasts, guest: @guest } }
+fn Visit.rest(edit self) {
+  self = Visit { dogs: @dogs, pasts: @pasts, orders: @orders, guest: @guest, hinted: @hinted }
+}
 
 // This moves neither the pointer nor the focus, which would close the scissors by themselves.
 fn touch(tab: BrowserTab, target: Str) { tab.fire_event(target, "click") }
@@ -102,7 +115,9 @@ fn Visit.take_step(edit self, tab: BrowserTab, step: Step) {
     }
     :call_in(guest) => {
       touch(tab, role(:tab, customers.all()[guest].owner))
-      if guest != @guest { @rest() }
+      if guest == @guest { return }
+      @rest()
+      @hinted = none
       @guest = guest
     }
     :finish_or_resume => if @is_finished {
@@ -124,8 +139,36 @@ fn Visit.take_step(edit self, tab: BrowserTab, step: Step) {
 
       @aim = none
       @has_report = false
+      @hinted = none
+    }
+    :toggle_order(place) => if not @is_finished {
+      touch(tab, order_button(place + 1))
+      @orders[@guest] = if @orders[@guest] == place { none } else { place }
+      @has_report = false
+      @hinted = none
+    }
+    :ask_for_hint => if not @is_finished and @order() is not none {
+      touch(tab, "Hint")
+      @hinted = @dog()
     }
   }
+
+  if @hinted != @dog() { @hinted = none }
+}
+
+fn Visit.expect_order(self, tab: BrowserTab) {
+  expect (shown_hint(tab) == "") == (@hinted is none)
+  conditions = tab.texts(css(".conditions li"))
+  order = @order() else {
+    expect conditions == []
+    return
+  }
+
+  missed = order.missed(@dog())
+  names: List<Text> = ["ending", "blame", "haircut", "snips", "length", "tail"]
+  expect conditions.map(it => it.starts_with("Met:")) == names.map(it => not missed.has(it))
+  expect conditions[0].ends_with(order.ending)
+  expect conditions[3].ends_with(" {@dog().clipped.size} of {order.snips} snips used")
 }
 
 // Each sentence has its own words, after a link to its real cause and no other.
@@ -176,6 +219,7 @@ fn Visit.expect_page(self, tab: BrowserTab) {
   expect tab.is_disabled("Undo") == @pasts[@guest].is_empty()
   expect tab.is_disabled("Start over") == dog.clipped.is_empty()
   expect_sentences(tab.texts(css(".ramble .words")), dog)
+  @expect_order(tab)
   if @aim is some(number) { return expect_preview(tab, dog, number) }
 
   expect marked(tab) == [] and tab.count(css(".line-of-story.doomed, .scissors")) == 0
@@ -223,6 +267,20 @@ test "Undo goes back through each dog's own cuts and Start overs, and a reload k
   between = each([Step.escape, :escape], [Step.reload, :escape], [Step.call_in(1), :undo])
   steps = haircuts + [:call_in(1), :tap_twice(2), :start_over] + between + [:call_in(0)]
   _ = play(0, steps + List.filled(7, Step.undo) + [:call_in(1), :undo], unread: steps.size - 1)
+}
+
+test "orders and hints keep to it among the other steps" {
+  set_time_limit(120s)
+  start: List<Step> = [:tap_twice(0), :toggle_order(1), :ask_for_hint]
+  rest: List<Step> = each(
+    [Step.hover(2), :toggle_order(0), :ask_for_hint, :enter(1), :ask_for_hint, :undo],
+    [
+      Step.call_in(0), :start_over, :ask_for_hint, :call_in(2), :toggle_order(2), :reload,
+      :call_in(0),
+    ],
+  )
+
+  _ = play(0, start + rest, unread: 2)
 }
 
 // Generated visits are seldom long enough to finish a tale.
