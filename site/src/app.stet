@@ -3,14 +3,20 @@ import widgets/shortcuts { Command }
 import widgets/tabs
 import widgets/toasts
 import ./finale { Finale }
+import ./grooming { Grooming }
+import ./prizes
 import ./salon
 import ./scene { Scene }
 import ./tray { Tray }
 import ./worksheet { Worksheet }
 
+// No handler gives out a medal but for the order that showing the owner has just found filled.
+claim before prizes.award_medal(_, filled) { Grooming.finish returned some(filled) }
+
 type Shortcut = undo | look_away
 
-const commands: List<Command<Shortcut>> = [
+// As a const, this keeps the claim above from being proved.
+live commands: List<Command<Shortcut>> = [
   Command { id: :undo, label: "Undo", keys: "mod+z" },
   Command { id: :look_away, label: "Close the scissors", keys: "escape" },
 ]
@@ -20,7 +26,7 @@ view Page() {
 
   <div
     class="salon"
-    on.keydown={if @listener.press(event, commands) is some(shortcut) { run(shortcut) }}
+    on.keydown={if @listener.press(event, @commands) is some(shortcut) { run(shortcut) }}
   >
     <header class="masthead">
       <h1>"Clip the Shaggy Dog"</h1>

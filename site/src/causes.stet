@@ -2,9 +2,9 @@
 import ./trim { Trim }
 
 pub table Role | label: Str {
-  in_use | "in use"
-  spare  | "spare"
-  gone   | "gone"
+  in_use       | "in use"
+  spare        | "spare"
+  gone         | "gone"
 }
 
 pub data Cause { at: Int, role: Role }

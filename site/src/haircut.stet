@@ -14,6 +14,8 @@ pub table Haircut | title: Prose         | remark: Prose {
 
 // A cut is named for the part of the dog that has the most tufts, if any one part has.
 pub fn haircut_of(tufts: [Int]) -> Haircut {
+  claim never panics
+
   if tufts.is_empty() { return :bald }
   most = Region.all.map(region => tufts_in(region, tufts)).max() else 0
   [region] = Region.all.filter(region => tufts_in(region, tufts) == most) else return :archipelago
@@ -31,7 +33,14 @@ pub fn Haircut.tufts(self) -> List<Int> {
   List.filled_by(spots.size, at => at).filter(at => haircut_of([at]) == self)
 }
 
-fn tufts_in(region: Region, tufts: [Int]) -> Int { tufts.count(at => spots[at].region == region) }
+fn tufts_in(region: Region, tufts: [Int]) -> Int {
+  var count = 0
+  for at, spot in spots {
+    if spot.region == region and tufts.has(at) { count += 1 }
+  }
+
+  count
+}
 
 test haircut_of {
   []                => :bald

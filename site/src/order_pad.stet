@@ -55,8 +55,12 @@ view Progress(order: Order) {
     " count toward that haircut. Keep more there than on any other part."
   </p>
   <div class="hint">
-    <button class="small" on.click={salon.ask_for_hint()}><Icon name={icons.lightbulb}/>"Hint"</button>
-    <p role="status">if salon.hint is some(hint) { {advice(hint)} }</p>
+    <button class="small" on.click={salon.ask_for_hint()}>
+      <Icon name={icons.lightbulb}/>"Hint"
+    </button>
+    <p role="status">
+      if salon.hint is some(hint) { {advice(hint)} }
+    </p>
   </div>
 }
 

@@ -22,7 +22,9 @@ live medals = storage.slot("shaggy-dog-medals", Prizes {})
 
 fn medal_name(story: Str, order: Order) -> Text { "{story}-{order.number}" }
 
-pub fn has_medal(story: Str, order: Order) -> Bool { @medals.value.won.has(medal_name(story, order)) }
+pub fn has_medal(story: Str, order: Order) -> Bool {
+  @medals.value.won.has(medal_name(story, order))
+}
 
 pub fn award_medal(story: Str, order: Order) {
   name = medal_name(story, order)

@@ -33,7 +33,11 @@ pub live last_cut = @grooming.last_cut
 pub live can_undo = @grooming.can_undo()
 
 fn first_grooming(visitors: [Customer]) -> Grooming {
-  var first = Grooming(visitors.map(first_trim), visitors.map(first_order), visitors.find_where(is_in_address) else 0)
+  var first = Grooming(
+    visitors.map(first_trim),
+    visitors.map(first_order),
+    visitors.find_where(is_in_address) else 0,
+  )
   if router.query("finished") == "yes" { _ = first.finish() }
   first
 }
