@@ -45,7 +45,7 @@ pub type Grooming {
       and preview == Forecast(@trims[@on_table], preview.at)
   }
   claim if @last_cut is some(cut) { @trims[@on_table].cuts.last() == cut.at }
-  // So is a hint, and about the order that it has now.
+  // A hint is always the one for the dog on the table, as it is now, and for its present order.
   claim if @hint is some(hint) {
     @orders[@on_table] is some(order) and hint == Hint(order, @trims[@on_table])
   }

@@ -133,21 +133,3 @@ fn note_slants(edit slants: List<Slant>, trim: Trim) {
 
   for sentence in tell(trim) { slants[sentence.at] = sentence.wording.slant }
 }
-
-// A tale depends on how its incidents stand, and not on which cuts left them that way.
-pub proof fn is_told_alike(one: Trim, other: Trim) {
-  require identical(one.story, other.story) and one.footings == other.footings
-  claim one.remaining() == other.remaining() and point_of(tell(one)) == point_of(tell(other))
-
-  prove one.remaining() == other.remaining()
-
-  is_worded_alike(one, other, tell(one).size)
-}
-
-proof fn is_worded_alike(one: Trim, other: Trim, count: Int) {
-  require identical(one.story, other.story) and one.footings == other.footings
-  require one.remaining() == other.remaining() and 0 <= count <= tell(one).size
-  claim every place in 0..count { tell(one)[place].wording == tell(other)[place].wording }
-
-  if count > 0 { is_worded_alike(one, other, count - 1) }
-}
