@@ -99,19 +99,43 @@ only the cuts in the address can be taken back.
 **6. Every preview lists its tuft's possible causes, in the order that it would try them.** Each is
 called in use, spare or gone, and an opening says that it needs none. No preview mentions the order.
 
+- *Proved:* the list has the story's causes in the story's order, the one in use is the one that the
+  tuft leans on, and those that are gone are just the ones that don't stand.
+- *Only tested:* that the page prints the list, that it can be seen, and that an order changes no
+  preview.
+
 **7. A medal is won only by showing a haircut that fills its order.** An order is filled when the tale
 has its ending, the blame's first tuft stands and leans on the second, the haircut has its name, the
 cuts number no more than its snips, eight tufts or fewer stand, and the tip of the tail is on.
 Otherwise the owner names every condition that was missed, and no other.
 
+- *Proved:* an order is filled just when those six hold. Showing the owner earns a medal just when the
+  dog's order is filled, and no code awards one for any other order. She then gives the remark that was
+  written for it, and otherwise one complaint for each condition that was missed.
+- *Only tested:* the nine orders' terms, the haircut's name and the tufts that count toward it, which
+  conditions the page ticks, the complaints' words, that opening a link wins nothing, and that a medal
+  is kept, under the right customer.
+
 **8. An order changes no haircut or history, and never forbids a cut.** Each dog has its own, or none.
 It can be taken, swapped or dropped at any time while clipping, and cuts already made count. Undo and
 Start over keep it.
+
+- *Proved:* taking, swapping or dropping an order changes no dog's haircut or history, and no other
+  dog's order. Whether a press cuts doesn't depend on the order. Cuts, Undo, Start over, finishing and
+  a change of customer leave all the orders alone.
+- *Only tested:* the buttons, her request, and the orders in the address.
 
 **9. Hint says to undo exactly when no further cuts could fill the order, and following the hints
 always fills it.** It says to show the owner, or names the lowest tuft after whose cut the order is
 filled or still can be, or the fewest cuts to undo. It answers within half a second, cuts and marks
 nothing, and goes when the haircut, the order or the customer changes.
+
+- *Proved:* each of the three answers is given just when it should be, with the lowest tuft or the
+  fewest cuts, judged against every haircut that further cuts could make. Following the hints comes to
+  an end, with the order filled. Asking changes nothing but the hint, and a cut, an Undo, a Start over
+  or a change of order or customer takes it away. An order that no haircut fills would get no hint.
+- *Only tested:* that each of the nine orders can be filled, the hint's words, and its speed. The
+  hardest hints that were found took 30 ms in Chromium on a desktop.
 
 It's also proved that a tuft that's left is given its line's slant, that the owner is shown only a
 tale of eight tufts or fewer, and that it earns a rosette just when it has the tail and one of her
@@ -128,6 +152,7 @@ Keeping the rosettes, the haircut's name and the rest of her opinion are only te
 **The orders left these open, and the page does this.**
 
 - She asks for her order when it's taken, and whenever there's no fresh cut for her to protest at.
+- Her answer about the order comes above the finished tale, apart from her opinion.
 - All the tufts that count toward a haircut are listed, and those that have gone are struck out.
 - The address has `order=2` for the dog on the table, and `ferry-order=3` for one that's waiting. Like
   `cuts`, `order` is read only if the address names a story.
@@ -136,7 +161,10 @@ Keeping the rosettes, the haircut's name and the rest of her opinion are only te
 
 - preview.tests and visit.tests compare the page with plain_story.tests, a slow account of a haircut
   that shares no code with the rules. One tries every tuft of every unclipped story. The other makes
-  generated visits, and reads back the tufts, sentences, arrows, preview, report and Undo.
+  generated visits, and reads back the tufts, sentences, arrows, preview, report, Undo and order.
+- order.tests and hint.tests compare the conditions and the hints with plain_order.tests, which tries
+  every cut in every order. order_pad.tests, asking.tests and medals.tests work them on the page, and
+  win all nine medals. test/quick_hint.mjs times the hardest hints.
 - rules.tests checks the first three rules on the page after generated cuts, and source.tests reads
   the source.
 - aim.tests mixes the mouse and the keyboard in generated orders, and test/wheel.mjs scrolls the story
@@ -146,7 +174,8 @@ Keeping the rosettes, the haircut's name and the rest of her opinion are only te
   then fall. Like the other scripts, it needs `--scripts`.
 - test/first_picture.mjs stops the clock, and checks that the marks are right as soon as the aim changes.
 - test/colors.mjs checks the dyes' and arrows' pixels, and test/arrows.mjs what the arrows touch.
-- test/whole_dog.mjs checks that a phone of six shapes shows the whole dog, the preview and the buttons.
+- test/whole_dog.mjs checks that a phone of seven shapes shows the whole dog, the preview and the
+  buttons, with an order and without, and that the conditions and Hint can be reached.
 - test/long_preview.mjs reads the longest previews in narrow windows, and test/mishaps.mjs tries a
   refused copy and Back from a fragment.
 - Other tests work each control, and win each of the fifteen rosettes.
@@ -157,18 +186,19 @@ The code and its tests are in site/src, the styles are in site/styles, and the s
 
 | | |
 |-|-|
-| The rules, which have no vars or views | prose, slant, story, footing, trim, tale, forecast, verdict, grooming, haircut, bookmark |
+| The rules, which have no vars or views | prose, slant, story, footing, trim, tale, forecast, causes, verdict, order, hint, grooming, haircut, bookmark |
 | The stories | customer, customers and customers/ |
 | The state | salon, prizes |
 | The picture | scene, owner, poodle, tufts, threads, with coat, fluff and arcs for the geometry |
-| The rest of the page | app, worksheet, ramble, tray, shelf, finale |
+| The rest of the page | app, worksheet, order_pad, ramble, tray, shelf, finale |
 
 To add a customer, write a file like customers/goose.stet and list her in customers.stet. She needs
-five slants of her own in slant.stet, colors in styles/scene.css, and her openings and a way to win
-each rosette in customers.tests.
+five slants of her own in slant.stet, colors in styles/scene.css, her openings and a way to win
+each rosette in customers.tests, and her orders and a way to fill each in plain_order.tests and
+order.tests.
 
 The page uses Stet's look, icons, tabs, toasts and shortcuts. It leaves three parts that might have
 fit. extra/undo isn't needed, since the history is just the list of cuts, which survives a reload, and
 the haircuts that Start over wiped. A tooltip would cover the tufts that the preview marks, so the
 preview has a panel of its own. A dialog would hide the finished poodle, so the tale appears beside
-it.
+it. The orders are plain buttons and not tabs, since a tab can't be pressed again to choose none.
