@@ -28,13 +28,15 @@ been tried only in Chromium.
   punchline, and wins the rosette for that ending.
 - **Take an order,** for something to plan. Press one to take it or swap to it, and again to drop it.
   Fill it and show the owner, and it wins its medal. If you're stuck, ask for a **Hint**.
+- **Retitle** a finished tale before you send it on. Enter saves and Escape cancels, and a blank title
+  brings hers back.
 
 On a phone held sideways, the whole dog and the buttons stay on the left, and the story scrolls on the
 right, above the preview.
 
 The address holds all three haircuts and their orders, so you can reload it, bookmark it or send it to
-a friend. A copied tale's link has just its own dog and order. Rosettes and medals are kept in the
-browser.
+a friend. A copied tale's link has just its own dog, order and title. Rosettes and medals are kept in
+the browser.
 
 ## The rules that it keeps
 
@@ -137,6 +139,16 @@ nothing, and goes when the haircut, the order or the customer changes.
 - *Only tested:* that each of the nine orders can be filled, the hint's words, and its speed. The
   hardest hints that were found took 30 ms in Chromium on a desktop.
 
+**10. A saved title reads the same on the page, in the copied tale, after a reload and for a friend who
+opens the link.** Spaces at its ends are dropped, and a run of them becomes one. What's left is plain
+text in any alphabet, of up to 40 code points. A title that can't be used is refused with a reason, and
+the tale keeps the one that it had. The address holds it as `title=`, which is tidied in the same way,
+and ignored if it can't be used or the tale isn't finished.
+
+**11. Retitling changes no haircut, history or order, and wins nothing.** While the field is open,
+Ctrl+Z and ⌘Z don't touch the dog. The title belongs to one showing: Keep clipping, Undo, Start over and
+a change of customer drop it, and it doesn't come back.
+
 It's also proved that a tuft that's left is given its line's slant, that the owner is shown only a
 tale of eight tufts or fewer, and that it earns a rosette just when it has the tail and one of her
 endings. For such an ending, the title and the start of her opinion are the ones written for it.
@@ -149,13 +161,22 @@ Keeping the rosettes, the haircut's name and the rest of her opinion are only te
   and its order's medal, without a cut.
 - Stet's notice for a very old browser is acceptable, though it says "so", of a real cause.
 
-**The orders left these open, and the page does this.**
+**The owner has also confirmed these, which the orders left open.**
 
 - She asks for her order when it's taken, and whenever there's no fresh cut for her to protest at.
 - Her answer about the order comes above the finished tale, apart from her opinion.
 - All the tufts that count toward a haircut are listed, and those that have gone are struck out.
 - The address has `order=2` for the dog on the table, and `ferry-order=3` for one that's waiting. Like
   `cuts`, `order` is read only if the address names a story.
+
+**The titles left these open, and the page does this.**
+
+- **A title that says "because" or "so" is refused,** typed or in an address, since rule 2 keeps those
+  words for real causes. The reason can't quote the word either, and gives its place in the title.
+  A longer word is fine, as in "Also" or "Soñar".
+- Any white space counts as a space, including a tab, a line break and a no-break space. A title with
+  nothing in it that can be seen is blank.
+- A title is refused if it has a control character, or one that forces its letters' direction.
 
 ### The tests
 
