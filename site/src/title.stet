@@ -1,0 +1,70 @@
+// The title that a reader gives a finished tale, whether it's typed or comes in an address.
+import unicode
+import ./prose { has_linking_word }
+
+pub const longest_title = 40
+
+// A title is tidy already, so reading it back from an address can't change it.
+pub type Title = Text where it == tidy(it) and not looks_blank(it) and flaw_in(it) is none
+
+// A linking word goes by its place in the title, from 1, since the page may not quote it.
+pub type Flaw = too_long(size: Int) | control_character | linking_word(place: Int)
+
+// A blank title is none, and one that can't be used fails with its Flaw.
+pub fn read_title(typed: Str) -> Title? {
+  text = tidy(typed)
+  if looks_blank(text) { return none }
+  if flaw_in(text) is some(flaw) { fail flaw }
+  some(text)
+}
+
+pub fn Flaw.reason(self) -> Text {
+  match self {
+    :too_long(size) => "That's {size} characters, and a title may have {longest_title}."
+    :control_character => "That has a hidden control character in it. Try typing it afresh."
+    :linking_word(place) =>
+      "Word {place} is kept for the tale's real causes. Try a title without it."
+  }
+}
+
+fn tidy(typed: Str) -> Text { unicode.words(typed).join(" ") }
+
+fn looks_blank(text: Str) -> Bool {
+  for char in text.chars {
+    if not char.is_space() and not unicode.is_default_ignorable(char) { return false }
+  }
+
+  true
+}
+
+fn flaw_in(text: Str) -> Flaw? {
+  if text.char_count() > longest_title { return :too_long(text.char_count()) }
+  for char in text.chars {
+    if is_control(char) { return :control_character }
+  }
+
+  at = try unicode.words(text).find_where(word => has_linking_word(in_plain_letters(word)))
+  :linking_word(at + 1)
+}
+
+// The last two override the direction of text, which could spell a linking word backward.
+fn is_control(char: Char) -> Bool {
+  char is '\u{0}'..='\u{1f}' | '\u{7f}'..='\u{9f}' | '\u{202d}' | '\u{202e}'
+}
+
+// The search for linking words knows only A to Z. So an x stands in for any other Latin letter or
+// accent, as in "Soñar", and what can't be seen is left out.
+fn in_plain_letters(word: Str) -> Text {
+  var plain = ""
+  for char in word.chars {
+    if unicode.is_default_ignorable(char) { continue }
+    plain.push_char(if is_accented(char) { 'x' } else { char })
+  }
+
+  plain
+}
+
+// These are Unicode's blocks of further Latin letters and of accents, less the signs × and ÷.
+fn is_accented(char: Char) -> Bool {
+  char is 'À'..='Ö' | 'Ø'..='ö' | 'ø'..='\u{36f}' | '\u{1e00}'..='\u{1eff}'
+}
