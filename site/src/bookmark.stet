@@ -4,13 +4,27 @@ import ./customer { Customer }
 import ./grooming { Grooming }
 import ./order { Order }
 import ./story { Story }
+import ./title { Title }
 import ./trim { Trim }
 
-pub fn link_to(customer: Customer, order: Order?, trim: Trim, is_finished: Bool) -> Text {
+// Even a period is escaped in a title, or a chat program would leave it off the end of a link.
+const unescaped = ascii_set_where(byte => byte is 'a'..='z' | 'A'..='Z' | '0'..='9')
+
+pub fn link_to(
+  customer: Customer,
+  order: Order?,
+  trim: Trim,
+  is_finished: Bool,
+  title: Title?,
+) -> Text {
   var link = "/?story={customer.id}"
   if order is some(taken) { link += "&order={taken.number}" }
   if not trim.cuts.is_empty() { link += "&cuts={write_cuts(trim)}" }
   if is_finished { link += "&finished=yes" }
+  if title is some(given) {
+    link += "&title={given.percent_encode(keep: unescaped, space_is_plus: true)}"
+  }
+
   link
 }
 

@@ -4,6 +4,7 @@ import ./footing { settles_one_way }
 import ./forecast { Forecast }
 import ./hint { Hint }
 import ./order { Order }
+import ./title { Title }
 import ./trim { Trim }
 import ./verdict { is_short }
 
@@ -29,6 +30,8 @@ pub type Grooming {
   pub readonly last_cut: Forecast? = none,
   pub readonly hint: Hint? = none,
   pub readonly is_finished: Bool = false,
+  // What the reader calls the finished tale, in place of the owner's title.
+  pub readonly title: Title? = none,
 }
   claim 0 <= @on_table < @trims.size and @wiped.size == @trims.size and @orders.size == @trims.size
   // A dog is only ever given back a haircut of its own story, and one that was worth taking back.
@@ -50,6 +53,8 @@ pub type Grooming {
     @orders[@on_table] is some(order) and hint == Hint(order, @trims[@on_table])
   }
   claim if @is_finished { is_short(@trims[@on_table]) }
+  // A title never outlasts its showing.
+  claim @is_finished or @title is none
 
 pub fn Grooming.new(take trims: List<Trim>, take orders: List<Order?>, on_table: Int) -> Grooming {
   require 0 <= on_table < trims.size and orders.size == trims.size
@@ -250,11 +255,20 @@ pub fn Grooming.finish(edit self) -> Order? {
   if order.is_filled(@trim()) { order } else { none }
 }
 
+// None brings the owner's title back.
+pub fn Grooming.retitle(edit self, take title: Title?) {
+  claim identical(self, Grooming { ..old self, title: @title })
+  claim @title == if @is_finished { title } else { none }
+
+  if @is_finished { @title = title }
+}
+
 pub fn Grooming.keep_clipping(edit self) {
   claim is_at_rest(self) and @trims == old @trims and @on_table == old @on_table
   claim @wiped == old @wiped and @orders == old @orders and @hint == old @hint
 
   @is_finished = false
+  @title = none
   @last_cut = none
   @look_away()
 }

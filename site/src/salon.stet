@@ -8,6 +8,7 @@ import ./haircut { haircut_of }
 import ./order { Order }
 import ./prizes
 import ./tale { point_of, tell }
+import ./title { read_title }
 import ./trim { Trim }
 import ./verdict { Verdict }
 
@@ -27,6 +28,7 @@ pub live hint = @grooming.hint
 
 pub live is_finished = @grooming.is_finished
 pub live verdict = if @is_finished { some(Verdict(@customer, @trim)) } else { none }
+pub live readers_title = @grooming.title
 
 pub live preview = @grooming.preview
 pub live last_cut = @grooming.last_cut
@@ -39,6 +41,7 @@ fn first_grooming(visitors: [Customer]) -> Grooming {
     visitors.find_where(is_in_address) else 0,
   )
   if router.query("finished") == "yes" { _ = first.finish() }
+  first.retitle(read_title(router.query("title") else "") catch _ { none })
   first
 }
 
@@ -55,7 +58,7 @@ fn first_order(visitor: Customer) -> Order? {
 }
 
 // This is what a friend is sent. The page's own address has the waiting dogs too.
-pub live link = link_to(@customer, @order, @trim, @is_finished)
+pub live link = link_to(@customer, @order, @trim, @is_finished, @readers_title)
 live address = @link + waiting_dogs(@appointments, @grooming)
 
 // The address follows the haircuts, so that they outlast a reload. Back can put an older one there.

@@ -11,7 +11,7 @@
 
 .finale > * { margin: 0 }
 .finale .point { align-self: center }
-.finale h2 { font: 700 clamp(1.6rem, 4dvh, 2.3rem)/1.2 var(--font-heading); text-align: center; outline: none }
+.finale h2 { font: 700 clamp(1.6rem, 4dvh, 2.3rem)/1.2 var(--font-heading); text-align: center; overflow-wrap: anywhere; outline: none }
 .byline { margin-top: -8px; color: var(--muted-foreground); font: italic 1rem var(--font-heading); text-align: center }
 .tale { font: clamp(1rem, 2.3dvh, 1.3rem)/1.5 var(--font-heading) }
 .tale::first-letter { font-size: 1.7em; font-weight: 700; line-height: 1 }
