@@ -3,6 +3,7 @@ import browser
 import icons { Icon }
 import widgets/toasts
 import ./order_pad { Reply }
+import ./retitle { Retitle }
 import ./salon
 import ./shelf { Shelf }
 import ./verdict { Verdict }
@@ -15,6 +16,7 @@ pub view Finale(verdict: Verdict) {
     <p class="point">"It was {verdict.point.label}"</p>
     <h2 id="tale-title" tabindex="-1" dir="auto">{@title}</h2>
     <p class="byline">"Told by {salon.customer.owner}, and clipped by hand"</p>
+    <Retitle owners_title={verdict.title}/>
     if not salon.sentences.is_empty() { <p class="tale">{salon.tale_text}</p> }
   </article>
   <Shelf/>

@@ -8,7 +8,7 @@ import ./haircut { haircut_of }
 import ./order { Order }
 import ./prizes
 import ./tale { point_of, tell }
-import ./title { read_title }
+import ./title { Title, read_title }
 import ./trim { Trim }
 import ./verdict { Verdict }
 
@@ -147,5 +147,7 @@ pub fn finish() {
   if @grooming.finish() is some(filled) { prizes.award_medal(@customer.id, filled) }
   if @verdict is some(earned) and earned.wins_rosette { prizes.award(earned.point) }
 }
+
+pub fn retitle(title: Title?) { @grooming.retitle(title) }
 
 pub fn keep_clipping() { @grooming.keep_clipping() }

@@ -16,6 +16,13 @@
 .tale { font: clamp(1rem, 2.3dvh, 1.3rem)/1.5 var(--font-heading) }
 .tale::first-letter { font-size: 1.7em; font-weight: 700; line-height: 1 }
 
+.finale .retitle { flex: none; align-self: center; margin-block: -6px }
+
+/* It sits high, where a phone's keyboard won't cover it. */
+.finale .titling { margin: min(12dvh, 6rem) auto auto }
+.titling form { gap: 6px }
+.titling p { margin: 0; font-size: 0.88rem }
+
 .speech strong { display: block; color: #8e3d63; font: 700 0.78rem/1.6 var(--font-sans) }
 
 .tray:has(.haircut) { gap: 2px; text-align: center }
