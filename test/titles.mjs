@@ -1,0 +1,137 @@
+#!/usr/bin/env node
+// Retitling by real keys, clicks and taps, and with text that a page test can't type.
+import assert from "node:assert/strict"
+import { withTab } from "./chromium.mjs"
+import { holdStill, open, until, useScreen } from "./groomer.mjs"
+
+const haunting = "/?story=goose&cuts=1-3-4-7-9-10-12&finished=yes"
+const desktop = { width: 1280, height: 800, scheme: "light" }
+const [ctrl, meta] = [2, 4]
+
+// This runs in the page. It counts the title's letters that are on the screen with nothing over them.
+function readableLetters() {
+  const heading = document.querySelector("#tale-title"), text = heading.firstChild
+  heading.scrollIntoView({ block: "start" })
+  return [...text.data].filter((_, at) => {
+    const letter = new Range()
+    letter.setStart(text, at)
+    letter.setEnd(text, at + 1)
+    const { left, right, y, height } = letter.getBoundingClientRect()
+    return [left + 1, right - 1].every(x => document.elementFromPoint(x, y + height / 2) === heading)
+  }).length
+}
+
+// These run here.
+
+const title = tab => tab.run(() => document.querySelector("#tale-title")?.textContent)
+const address = tab => tab.run(() => location.pathname + location.search)
+const isAsking = tab => tab.run(() => document.querySelector("#new-title") !== null)
+
+async function press(tab, key, keyCode, modifiers = 0) {
+  const event = { key, windowsVirtualKeyCode: keyCode, modifiers }
+  await tab.send("Input.dispatchKeyEvent", { type: "keyDown", text: key === "Enter" ? "\r" : "", ...event })
+  await tab.send("Input.dispatchKeyEvent", { type: "keyUp", ...event })
+  await tab.run(holdStill)
+}
+
+async function touchPoint(tab, screen, point) {
+  if (screen.isTouch) {
+    await tab.send("Input.dispatchTouchEvent", { type: "touchStart", touchPoints: [point] })
+    await tab.send("Input.dispatchTouchEvent", { type: "touchEnd", touchPoints: [] })
+  } else {
+    for (const type of ["mousePressed", "mouseReleased"]) {
+      await tab.send("Input.dispatchMouseEvent", { type, ...point, button: "left", clickCount: 1 })
+    }
+  }
+
+  await tab.run(holdStill)
+}
+
+async function touch(tab, screen, selector) {
+  await touchPoint(tab, screen, await tab.run(selector => {
+    const part = document.querySelector(selector)
+    part.scrollIntoView({ block: "start" })
+    const box = part.getBoundingClientRect()
+    return { x: box.x + box.width / 2, y: box.y + box.height / 2 }
+  }, selector))
+}
+
+async function startTyping(tab, screen, text) {
+  await touch(tab, screen, ".retitle")
+  await until(() => tab.run(() => document.activeElement.id === "new-title"), "the field")
+  await tab.send("Input.insertText", { text })
+  await tab.run(holdStill)
+}
+
+// A stray click keeps what's been typed, and wherever the focus goes, the dog is out of Undo's reach.
+async function checkStrayKeys(tab) {
+  await open(tab, `${haunting}&title=Maud`)
+  await startTyping(tab, desktop, "Goose")
+  await touchPoint(tab, desktop, { x: 5, y: 700 })
+  assert.equal(await tab.run(() => document.querySelector("#new-title").value), "Goose")
+  for (const isBlurred of [false, true]) {
+    if (isBlurred) await tab.run(() => document.activeElement.blur())
+    for (const modifier of [ctrl, meta]) await press(tab, "z", 90, modifier)
+    assert.equal(await address(tab), `${haunting}&title=Maud`)
+  }
+
+  await press(tab, "Escape", 27)
+  await until(async () => !await isAsking(tab), "the field to close")
+  assert.equal(await title(tab), "Maud")
+  await tab.run(() => document.activeElement.blur())
+  await press(tab, "z", 90, ctrl)
+  await until(async () => await address(tab) === "/?story=goose&cuts=1-3-4-7-9-10", "Undo to work again")
+}
+
+// The browser may respell an address, and half of a surrogate pair has no spelling in one.
+async function checkReload(tab, typed, expected) {
+  await open(tab, haunting)
+  await startTyping(tab, desktop, "?")
+  await tab.run(typed => {
+    const field = document.querySelector("#new-title")
+    field.value = typed
+    field.dispatchEvent(new InputEvent("input", { bubbles: true }))
+  }, typed)
+
+  await press(tab, "Enter", 13)
+  await until(async () => (await address(tab)).includes("title="), `${expected} in the address`)
+  assert.equal(await title(tab), expected)
+  await open(tab, await address(tab))
+  assert.equal(await title(tab), expected)
+}
+
+async function checkHugeTitle(tab) {
+  await open(tab, `${haunting}&title=${"W+".repeat(5000)}`)
+  assert.equal(await title(tab), "The First Wife")
+  await startTyping(tab, desktop, "W".repeat(100_000))
+  await press(tab, "Enter", 13)
+  assert.match(await tab.run(() => document.querySelector("#title-flaw").textContent), /100000 characters/)
+}
+
+async function checkWidestTitle(tab, screen) {
+  const where = `at ${screen.width} by ${screen.height}`
+  await useScreen(tab, screen)
+  await open(tab, "/?story=goose&cuts=1-3-4-6&finished=yes")
+  assert.equal(await title(tab), "A Minute's Silence")
+  await startTyping(tab, screen, "W".repeat(40))
+  await touch(tab, screen, ".titling .primary")
+  await until(async () => await title(tab) === "W".repeat(40), `the title ${where}`)
+  assert.equal(await tab.run(readableLetters), 40, where)
+  for (const selector of ["html", ".finale"]) {
+    const excess = await tab.run(it => document.querySelector(it).scrollWidth - document.querySelector(it).clientWidth, selector)
+    assert.equal(excess, 0, `${selector} scrolls sideways ${where}`)
+  }
+}
+
+await withTab(async tab => {
+  await useScreen(tab, desktop)
+  await checkStrayKeys(tab)
+  await checkReload(tab, `<b>'Brie'</b> & "Café" #1 + 50%?`, `<b>'Brie'</b> & "Café" #1 + 50%?`)
+  await checkReload(tab, "\ufeff🐩\u00a0Maud", "🐩 Maud")
+  await checkReload(tab, "Maud \ud83d", "Maud \ufffd")
+  await checkHugeTitle(tab)
+  await checkWidestTitle(tab, { width: 860, height: 600, scheme: "light" })
+  for (const [width, height] of [[390, 844], [667, 375], [320, 568], [568, 320]]) {
+    await checkWidestTitle(tab, { width, height, scheme: "light", isTouch: true })
+  }
+})
