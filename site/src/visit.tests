@@ -9,10 +9,20 @@ import ./order { Third }
 import ./plain_order { PlainOrder, plain_orders }
 import ./plain_story { PlainStory, count_linking_words, count_word }
 import ./preview { expect_preview, expect_report }
+import ./titled_link { shown_title }
 
 with test_tabs
 
 type Guest = Int where 0 <= it < 3
+
+// What a reader types, and the title that it gives the tale if it isn't refused.
+table Typing | typed: Str                                  | title: Str?      | is_refused: Bool {
+  untidy     | " Maud  Moves Out"                          | "Maud Moves Out" | false
+  marked_up  | "<i>5%</i> & #1"                            | "<i>5%</i> & #1" | false
+  blank      | " "                                         | none             | false
+  too_long   | "The Night That Maud Met the Major's Wife!" | none             | true
+  linking    | "So Long"                                   | none             | true
+}
 
 // A pick counts round the tufts that are left, so that no step is wasted on one that has gone.
 type Step =
@@ -28,6 +38,7 @@ type Step =
   | reload
   | toggle_order(Third)
   | ask_for_hint
+  | retitle(Typing)
 
 type Steps = List<Step> where it.size <= 12
 
@@ -42,6 +53,7 @@ type Visit {
   aim: Int? = none,
   has_report: Bool = false,
   is_finished: Bool = false,
+  title: Text? = none,
 }
 
 fn Visit.dog(self) -> PlainStory { @dogs[@guest] }
@@ -151,6 +163,12 @@ fn Visit.take_step(edit self, tab: BrowserTab, step: Step) {
       touch(tab, "Hint")
       @hinted = @dog()
     }
+    :retitle(typing) => if @is_finished {
+      touch(tab, "Retitle")
+      tab.type("New title", typing.typed)
+      tab.press("enter")
+      if typing.is_refused { tab.press("escape") } else { @title = typing.title.map(it => "{it}") }
+    }
   }
 
   if @hinted != @dog() { @hinted = none }
@@ -208,7 +226,11 @@ fn Visit.expect_page(self, tab: BrowserTab) {
   links = lines.filter(it => it.cause is not none)
   quoted_links = links.count(it => it.number == @aim)
   expect count_linking_words(tab.texts(css("body"))[0]) == links.size + quoted_links
+  expect tab.address().contains("&title=") == (@title is not none)
   if @is_finished {
+    moral = customers.all()[@guest].morals.first_where(it => it.slant == dog.point())
+    pointless = if lines.is_empty() { "A Minute's Silence" } else { "Local Conditions" }
+    expect shown_title(tab) == (@title else moral?.title else pointless)
     expect tab.is_visible("It was {dog.point().label}") and marked(tab) == []
     expect tab.count(css(".tuft:not(.fallen)")) == lines.size
     return
@@ -281,6 +303,27 @@ test "orders and hints keep to it among the other steps" {
   )
 
   _ = play(0, start + rest, unread: 2)
+}
+
+test "a title lasts through every step but those that end its showing" {
+  set_time_limit(120s)
+  finishing = List.filled(5, Step.tap_twice(0)) + [:start_over, :undo, :finish_or_resume]
+  rest: List<Step> = each(
+    [Step.retitle(:too_long), :retitle(:linking), :escape, :call_in(0), :reload, :retitle(:blank)],
+    [Step.retitle(:marked_up), :reload, :undo, :tap_twice(0), :finish_or_resume],
+    [Step.start_over, :undo, :finish_or_resume, :retitle(:marked_up)],
+    [
+      Step.finish_or_resume,
+      :finish_or_resume,
+      :retitle(:untidy),
+      :call_in(1),
+      :call_in(0),
+      :finish_or_resume,
+    ],
+  )
+
+  steps = finishing + [:retitle(:untidy)] + rest + [:retitle(:untidy)]
+  expect play(0, steps, unread: finishing.size).title == "Maud Moves Out"
 }
 
 // Generated visits are seldom long enough to finish a tale.
