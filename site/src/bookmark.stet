@@ -21,9 +21,7 @@ pub fn link_to(
   if order is some(taken) { link += "&order={taken.number}" }
   if not trim.cuts.is_empty() { link += "&cuts={write_cuts(trim)}" }
   if is_finished { link += "&finished=yes" }
-  if title is some(given) {
-    link += "&title={given.percent_encode(keep: unescaped, space_is_plus: true)}"
-  }
+  if title is some(given) { link += "&title={write_title(given)}" }
 
   link
 }
@@ -39,6 +37,13 @@ pub fn waiting_dogs(customers: [Customer], grooming: Grooming) -> Text {
   }
 
   query
+}
+
+fn write_title(title: Title) -> Text {
+  claim result.bytes.percent_decoded(true) == some(title.bytes)
+  claim not result.has('&') and not result.has('#')
+
+  title.percent_encode(keep: unescaped, space_is_plus: true)
 }
 
 fn write_cuts(trim: Trim) -> Text { trim.cuts.map(at => "{at + 1}").join("-") }

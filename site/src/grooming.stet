@@ -153,7 +153,7 @@ pub fn Grooming.press(edit self, at: Int, hand: Hand, now: MonotonicTime) -> Boo
   claim result == (old @preview?.at == at and now - old @previewed_since >= 100ms)
   claim is_timed(old self, self, now)
   claim spares_the_others(old self, self) and @is_finished == old @is_finished
-  claim @wiped == old @wiped
+  claim @wiped == old @wiped and @title == old @title
   claim if result { @hint is none } else { @hint == old @hint }
   claim if result {
     @trim() == (old @trim()).without(at) and @preview is none and @last_cut == old @preview

@@ -148,6 +148,10 @@ pub fn finish() {
   if @verdict is some(earned) and earned.wins_rosette { prizes.award(earned.point) }
 }
 
-pub fn retitle(title: Title?) { @grooming.retitle(title) }
+pub fn retitle(title: Title?) {
+  claim prizes.award never called and prizes.award_medal never called
+
+  @grooming.retitle(title)
+}
 
 pub fn keep_clipping() { @grooming.keep_clipping() }

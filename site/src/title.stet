@@ -12,6 +12,14 @@ pub type Flaw = too_long(size: Int) | control_character | linking_word(place: In
 
 // A blank title is none, and one that can't be used fails with its Flaw.
 pub fn read_title(typed: Str) -> Title? {
+  claim if succeeds and result is some(title) { title == tidy(typed) and title.char_count() <= 40 }
+  claim (succeeds and result is none) == looks_blank(tidy(typed))
+
+  // A title that has been saved is never changed or refused when it's read again.
+  claim every title: Title {
+    if title == typed { succeeds and result == title }
+  }
+
   text = tidy(typed)
   if looks_blank(text) { return none }
   if flaw_in(text) is some(flaw) { fail flaw }
@@ -38,6 +46,8 @@ fn looks_blank(text: Str) -> Bool {
 }
 
 fn flaw_in(text: Str) -> Flaw? {
+  claim (result is some(:too_long(_))) == (text.char_count() > 40)
+
   if text.char_count() > longest_title { return :too_long(text.char_count()) }
   for char in text.chars {
     if is_control(char) { return :control_character }
