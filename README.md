@@ -60,12 +60,15 @@ story.**
   case, wherever it has no letter from A to Z beside it.
 - *Checked by a type:* the stories, the owners' opinions and the haircuts' and slants' words are
   Prose, which refuses both words. The compiler checks text that's written out, and text that's
-  pieced together is checked as the page runs.
+  pieced together is checked as the page runs. A reader's title is put through the same check, a word
+  at a time, as it's typed in or read from an address.
 - *Only tested:* that the stock phrases, such as "So naturally", say the right word, and that the
   page prints the sentences as they were made. For all other text, a test reads the source, the style
-  sheets and index.html, and allows the words only in comments, tale.stet and prose.stet.
+  sheets and index.html, and allows the words only in comments, tale.stet and prose.stet. In a title,
+  that an accented letter counts as a letter, and that an invisible character hides neither word.
 - *Not checked:* whether a cause makes sense to a reader, which is the author's judgment, and Stet's
-  own notices, apart from the one for full storage.
+  own notices, apart from the one for full storage. Nor is what a reader has typed and not saved, or a
+  title that imitates either word in look-alike letters.
 
 **3. Before a cut, the preview marks exactly the tufts that will fall with it.** At every moment, no
 other tuft looks marked: a mark goes the moment that its preview does, and only the dyes fade.
@@ -145,9 +148,21 @@ text in any alphabet, of up to 40 code points. A title that can't be used is ref
 the tale keeps the one that it had. The address holds it as `title=`, which is tidied in the same way,
 and ignored if it can't be used or the tale isn't finished.
 
+- *Proved:* a saved title has at most 40 code points, and only a longer one is called too long. Reading
+  a saved title again never changes or refuses it. What the link holds decodes to the very same title,
+  and has no `&` or `#` to cut it short.
+- *Checked by a type,* each time that a title is read: that tidying it again would change nothing.
+- *Only tested:* the tidying itself, which titles are blank or refused for another reason, the reasons,
+  and that the page, the copied tale and the address are given the title. Also that 40 Ws can be read
+  on a phone.
+
 **11. Retitling changes no haircut, history or order, and wins nothing.** While the field is open,
 Ctrl+Z and ⌘Z don't touch the dog. The title belongs to one showing: Keep clipping, Undo, Start over and
 a change of customer drop it, and it doesn't come back.
+
+- *Proved:* retitling changes nothing but the title, and awards no rosette or medal. Only a finished
+  tale has a title. Those four steps leave none, and showing the owner brings none back.
+- *Only tested:* the button, the field and its keys, and that a refused or canceled title isn't saved.
 
 It's also proved that a tuft that's left is given its line's slant, that the owner is shown only a
 tale of eight tufts or fewer, and that it earns a rosette just when it has the tail and one of her
@@ -177,15 +192,19 @@ Keeping the rosettes, the haircut's name and the rest of her opinion are only te
 - Any white space counts as a space, including a tab, a line break and a no-break space. A title with
   nothing in it that can be seen is blank.
 - A title is refused if it has a control character, or one that forces its letters' direction.
+- The field opens with the reader's title selected, or empty if the tale has the owner's.
 
 ### The tests
 
 - preview.tests and visit.tests compare the page with plain_story.tests, a slow account of a haircut
   that shares no code with the rules. One tries every tuft of every unclipped story. The other makes
-  generated visits, and reads back the tufts, sentences, arrows, preview, report, Undo and order.
+  generated visits, and reads back the tufts, sentences, arrows, preview, report, Undo, order
+  and title.
 - order.tests and hint.tests compare the conditions and the hints with plain_order.tests, which tries
   every cut in every order. order_pad.tests, asking.tests and medals.tests work them on the page, and
   win all nine medals. test/quick_hint.mjs times the hardest hints.
+- title.tests compares the reading of a title with a plain account. retitle.tests and titled_link.tests
+  work it on the page and in the address, and test/titles.mjs by real keys and taps.
 - rules.tests checks the first three rules on the page after generated cuts, and source.tests reads
   the source.
 - aim.tests mixes the mouse and the keyboard in generated orders, and test/wheel.mjs scrolls the story
@@ -207,19 +226,21 @@ The code and its tests are in site/src, the styles are in site/styles, and the s
 
 | | |
 |-|-|
-| The rules, which have no vars or views | prose, slant, story, footing, trim, tale, forecast, causes, verdict, order, hint, grooming, haircut, bookmark |
+| The rules, which have no vars or views | prose, slant, story, footing, trim, tale, forecast, causes, verdict, order, hint, title, grooming, haircut, bookmark |
 | The stories | customer, customers and customers/ |
 | The state | salon, prizes |
 | The picture | scene, owner, poodle, tufts, threads, with coat, fluff and arcs for the geometry |
-| The rest of the page | app, worksheet, order_pad, ramble, tray, shelf, finale |
+| The rest of the page | app, worksheet, order_pad, ramble, tray, shelf, finale, retitle |
 
 To add a customer, write a file like customers/goose.stet and list her in customers.stet. She needs
 five slants of her own in slant.stet, colors in styles/scene.css, her openings and a way to win
 each rosette in customers.tests, and her orders and a way to fill each in plain_order.tests and
 order.tests.
 
-The page uses Stet's look, icons, tabs, toasts and shortcuts. It leaves three parts that might have
+The page uses Stet's look, icons, tabs, toasts and shortcuts. It leaves these parts that might have
 fit. extra/undo isn't needed, since the history is just the list of cuts, which survives a reload, and
 the haircuts that Start over wiped. A tooltip would cover the tufts that the preview marks, so the
 preview has a panel of its own. A dialog would hide the finished poodle, so the tale appears beside
-it. The orders are plain buttons and not tabs, since a tab can't be pressed again to choose none.
+it. Retitle does open one, but the browser's own: widgets/dialog either closes at a stray tap outside,
+which would lose the typing, or is an alert. The orders are plain buttons and not tabs, since a tab
+can't be pressed again to choose none.
