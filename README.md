@@ -148,11 +148,10 @@ text in any alphabet, of up to 40 code points. A title that can't be used is ref
 the tale keeps the one that it had. The address holds it as `title=`, which is tidied in the same way,
 and ignored if it can't be used or the tale isn't finished.
 
-- *Proved:* a saved title has at most 40 code points, and only a longer one is called too long. Reading
-  a saved title again never changes or refuses it. What the link holds decodes to the very same title,
-  and has no `&` or `#` to cut it short.
+- *Proved:* a saved title has at most 40 code points, and reading it again never changes or refuses it.
+  Its spelling in a link decodes to the very same title, and has no `&` or `#` to cut it short.
 - *Checked by a type,* each time that a title is read: that tidying it again would change nothing.
-- *Only tested:* the tidying itself, which titles are blank or refused for another reason, the reasons,
+- *Only tested:* the tidying itself, just which titles are blank or refused, the reasons' words,
   and that the page, the copied tale and the address are given the title. Also that 40 Ws can be read
   on a phone.
 
