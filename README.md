@@ -40,48 +40,47 @@ the browser.
 
 ## The rules that it keeps
 
-The proofs hold for any story and any cuts, and stop where the views begin. None covers what's drawn.
+The proofs hold for any story and any cuts. They cover what each step does, such as a cut or an Undo.
+Three things are only tested, for every rule: that each click, tap or key takes the right step, that
+the page draws the result, and that the address and the browser's storage bring things back.
 
 **1. Every remaining event is an opening circumstance, or has a surviving cause earlier in the
 story.**
 
-- *Proved:* the rule, and its converse, that nothing is gone unless it was clipped or has lost every
-  one of its causes. A story that loads has the causes that its author wrote. An incident leans on
-  the first of them that's left, and is told in that cause's light if it can be.
-- *Only tested:* that the three stories load, that the page shows just the remaining tufts and lines,
-  and that the address brings back the same haircuts. The proofs call any incident that was written
-  with no causes an opening, and a test says which those should be.
+- *Proved:* the rule, and that nothing is gone unless it was clipped or has lost all its causes. A
+  story that loads has the causes that its author wrote. An incident leans on the first of them that's
+  left, and takes that cause's slant, such as a theft or a rescue, if it can be told that way.
+- *Only tested:* that the three stories load, and that just the right incidents are openings. The
+  proofs take any incident that was written with no causes for one.
 
 **2. "Because" and "so" appear only for real causal links.**
 
 - *Proved:* a tale has one sentence for each remaining incident, in order. A sentence is joined on by
   *so* only if it leans on the sentence just before, a *because* recalls the very incident that it
-  leans on, and an opening has no joining words. The check for the two words finds either one, in any
-  case, wherever it has no letter from A to Z beside it.
-- *Checked by a type:* the stories, the owners' opinions and the haircuts' and slants' words are
-  Prose, which refuses both words. The compiler checks text that's written out, and text that's
-  pieced together is checked as the page runs. A reader's title is put through the same check, a word
-  at a time, as it's typed in or read from an address.
-- *Only tested:* that the stock phrases, such as "So naturally", say the right word, and that the
-  page prints the sentences as they were made. For all other text, a test reads the source, the style
-  sheets and index.html, and allows the words only in comments, tale.stet and prose.stet. In a title,
-  that an accented letter counts as a letter, and that an invisible character hides neither word.
-- *Not checked:* whether a cause makes sense to a reader, which is the author's judgment, and Stet's
-  own notices, apart from the one for full storage. Nor is what a reader has typed and not saved, or a
-  title that imitates either word in look-alike letters.
+  leans on, and an opening has no joining words. The search for the two words finds either one, in
+  capitals or not, wherever it has no letter from A to Z beside it.
+- *Checked by that search:* the stories, all that the owners say, and the names of the haircuts and
+  slants. The compiler checks text that's written out, and text that's pieced together is checked as
+  the page runs.
+- *Only tested:* that the stock phrases, such as "So naturally", say the right word, and that a
+  reader's title is refused for either word. For all other text, a test reads the source, the style
+  sheets and index.html, and allows the words only in comments, tale.stet and prose.stet.
+- *Not checked:* whether a cause makes sense, which is the author's judgment; Stet's own notices, apart
+  from the one for full storage; and what a reader has typed and not saved. A title can still show
+  either word, by look-alike letters or by some invisible characters (see REVIEWS.md).
 
 **3. Before a cut, the preview marks exactly the tufts that will fall with it.** At every moment, no
 other tuft looks marked: a mark goes the moment that its preview does, and only the dyes fade.
 
 - *Proved:* a press cuts only if that tuft's preview has been open for a tenth of a second. It then
   removes just the tufts that the preview lists, brings none back, and leaves the other dogs alone.
-  The preview names every new cause and no others, and the new point if there is one. It's always
+  The preview names every new cause and no others, and the new ending if there is one. It's always
   about the dog on the table as it is now, and Undo, Start over, a change of customer and showing the
   owner all close it. A pointer that moves off doesn't close the keyboard's preview, nor the other way
   round.
-- *Only tested:* that the mouse, its wheel, a finger and the keys pass on the right tuft, hand and
-  time, that the page marks and says what the preview lists, that the marks and words can be seen, and
-  that no mark lingers.
+- *Only tested:* that the red marks are on just the tufts that the preview lists, and that none
+  lingers. That the marks and words can be seen is tested in some sizes of window. In a low one, the
+  dog or the words may be scrolled out of sight.
 
 **4. An arrow touches the number of no standing tuft but the two that it joins.** It runs unbroken and
 inside the picture, and may cross wool.
@@ -98,49 +97,49 @@ only the cuts in the address can be taken back.
 
 - *Proved:* a cut or a Start over, and then Undo, leaves every dog's cuts, tufts, causes and history as
   they were. Undo never leaves a tale finished, and changes the cuts just when it's offered. Aiming,
-  finishing and a change of customer leave the histories alone, and no Start over is in them at first.
-- *Only tested:* the button and the keys, that no rosette is won, and what a reload keeps.
+  showing the owner and a change of customer leave the histories alone. A page that has just opened has
+  no Start over to take back.
+- *Only tested:* that Undo wins no rosette.
 
 **6. Every preview lists its tuft's possible causes, in the order that it would try them.** Each is
 called in use, spare or gone, and an opening says that it needs none. No preview mentions the order.
 
 - *Proved:* the list has the story's causes in the story's order, the one in use is the one that the
   tuft leans on, and those that are gone are just the ones that don't stand.
-- *Only tested:* that the page prints the list, that it can be seen, and that an order changes no
-  preview.
+- *Only tested:* that taking a customer's order changes no preview.
 
 **7. A medal is won only by showing a haircut that fills its order.** An order is filled when the tale
 has its ending, the blame's first tuft stands and leans on the second, the haircut has its name, the
 cuts number no more than its snips, eight tufts or fewer stand, and the tip of the tail is on.
 Otherwise the owner names every condition that was missed, and no other.
 
-- *Proved:* an order is filled just when those six hold. Showing the owner earns a medal just when the
-  dog's order is filled, and no code awards one for any other order. She then gives the remark that was
-  written for it, and otherwise one complaint for each condition that was missed.
-- *Only tested:* the nine orders' terms, the haircut's name and the tufts that count toward it, which
-  conditions the page ticks, the complaints' words, that opening a link wins nothing, and that a medal
-  is kept, under the right customer.
+- *Proved:* an order is filled just when those six hold. A medal is never awarded unless the owner has
+  been shown a dog that fills that order. For a filled order she gives the remark that was written for
+  it. Otherwise she makes as many complaints as there are missed conditions.
+- *Only tested:* that a filled order does get its medal, under the right customer, and that opening a
+  link wins nothing. Also the nine orders' terms, the haircut's name and the tufts that count toward
+  it, and that the ticks and complaints are about the right conditions.
 
 **8. An order changes no haircut or history, and never forbids a cut.** Each dog has its own, or none.
 It can be taken, swapped or dropped at any time while clipping, and cuts already made count. Undo and
 Start over keep it.
 
 - *Proved:* taking, swapping or dropping an order changes no dog's haircut or history, and no other
-  dog's order. Whether a press cuts doesn't depend on the order. Cuts, Undo, Start over, finishing and
-  a change of customer leave all the orders alone.
-- *Only tested:* the buttons, her request, and the orders in the address.
+  dog's order. Whether a press cuts doesn't depend on the order. Cuts, Undo, Start over, showing the
+  owner and a change of customer leave all the orders alone.
 
 **9. Hint says to undo exactly when no further cuts could fill the order, and following the hints
 always fills it.** It says to show the owner, or names the lowest tuft after whose cut the order is
 filled or still can be, or the fewest cuts to undo. It answers within half a second, cuts and marks
 nothing, and goes when the haircut, the order or the customer changes.
 
-- *Proved:* each of the three answers is given just when it should be, with the lowest tuft or the
-  fewest cuts, judged against every haircut that further cuts could make. Following the hints comes to
-  an end, with the order filled. Asking changes nothing but the hint, and a cut, an Undo, a Start over
-  or a change of order or customer takes it away. An order that no haircut fills would get no hint.
-- *Only tested:* that each of the nine orders can be filled, the hint's words, and its speed. The
-  hardest hints that were found took 30 ms in Chromium on a desktop.
+- *Proved:* any hint that's given is the right one of the three, with the lowest tuft or the fewest
+  cuts, judged against every haircut that further cuts could make. Following the hints comes to an
+  end, with the order filled. Asking changes nothing but the hint, and a cut, an Undo, a Start over or
+  a change of order or customer takes it away.
+- *Only tested:* that Hint always answers, and how quickly. It would stop with an error for an order
+  that no haircut fills, and a test fills all nine. The hardest hints that were found took 30 ms in
+  Chromium on a desktop.
 
 **10. A saved title reads the same on the page, in the copied tale, after a reload and for a friend who
 opens the link.** Spaces at its ends are dropped, and a run of them becomes one. What's left is plain
@@ -148,25 +147,29 @@ text in any alphabet, of up to 40 code points. A title that can't be used is ref
 the tale keeps the one that it had. The address holds it as `title=`, which is tidied in the same way,
 and ignored if it can't be used or the tale isn't finished.
 
-- *Proved:* a saved title has at most 40 code points, and reading it again never changes or refuses it.
-  Its spelling in a link decodes to the very same title, and has no `&` or `#` to cut it short.
-- *Checked by a type,* each time that a title is read: that tidying it again would change nothing.
-- *Only tested:* the tidying itself, just which titles are blank or refused, the reasons' words,
-  and that the page, the copied tale and the address are given the title. Also that 40 Ws can be read
-  on a phone.
+- *Proved:* a saved title has at most 40 code points. Its spelling in a link decodes to the very same
+  title, and has no `&` or `#` to cut it short.
+- *Checked each time that a title is typed in or read from an address:* that reading it a second time
+  wouldn't change it.
+- *Only tested:* that it reads the same in all four places, how it's tidied, which titles are blank or
+  refused and why, and that 40 Ws can be read on a phone.
 
 **11. Retitling changes no haircut, history or order, and wins nothing.** While the field is open,
 Ctrl+Z and ⌘Z don't touch the dog. The title belongs to one showing: Keep clipping, Undo, Start over and
 a change of customer drop it, and it doesn't come back.
 
 - *Proved:* retitling changes nothing but the title, and awards no rosette or medal. Only a finished
-  tale has a title. Those four steps leave none, and showing the owner brings none back.
-- *Only tested:* the button, the field and its keys, and that a refused or canceled title isn't saved.
+  tale has a reader's title. Those four steps drop it, and showing the owner doesn't bring it back.
+- *Only tested:* that Ctrl+Z and ⌘Z leave the dog alone while the field is open, and that a refused or
+  canceled title isn't saved.
 
-It's also proved that a tuft that's left is given its line's slant, that the owner is shown only a
-tale of eight tufts or fewer, and that it earns a rosette just when it has the tail and one of her
-endings. For such an ending, the title and the start of her opinion are the ones written for it.
-Keeping the rosettes, the haircut's name and the rest of her opinion are only tested.
+**12. Showing the owner wins a rosette if the tale has eight tufts or fewer, the tip of the tail and
+one of her five endings.**
+
+- *Proved:* the owner is never shown a longer tale, and she judges a tale worth a rosette just when it
+  meets this rule. For each of her endings, she gives the title and starts with the opinion that were
+  written for it. Each standing tuft has the same slant as its line.
+- *Only tested:* that the rosette is then awarded, and at no other time, and the rest of her opinion.
 
 **The owner has also decided these.**
 
