@@ -1,5 +1,64 @@
 # Reviews
 
+## 2027-01-09, a second look
+
+One bug, which needs the browser's text to be set very large. This review looked where the one below
+didn't. The code hasn't changed since, so that one's three bugs are still open.
+
+### The bug
+
+**With very large text, the story can't be read, and Show the owner can be out of a mouse's reach.**
+
+- *Input:* set the browser's default font size to 24 pixels, which is Chromium's "Very large", and don't
+  zoom. Then, with a mouse:
+  1. At 860 by 760, open `?story=ferry&order=3&cuts=1-4-5-6-10`, which fills its order.
+  2. At 1280 by 600, open `?story=ferry`.
+  3. At 1280 by 600, open `?story=ferry&order=2&cuts=1-4-5-6-10-20&finished=yes`.
+- *Right answer:* the story or the tale can be read, and every button can be reached, by scrolling if
+  need be. SPEC.md has readers finish with a short tale, and README.md has them click its lines and show
+  the owner.
+- *What it did:*
+  1. Undo, Start over and Show the owner are cut off below the sheet's edge, and the wheel doesn't bring
+     them up. Tab still reaches Show the owner. The story is a slit 20 pixels high. At 1180 by 760 it's
+     the same slit, and only the top edge of Show the owner shows, without its words.
+  2. The story is a slit 22 pixels high, which is less than one line, and opens with no word showing.
+  3. The title and tale share a slit 32 pixels high, only the top edge of Copy tale and link shows, and
+     the dog is about 50 pixels tall.
+
+  At 16 and 20 pixels, none of the twelve sizes of window that were compared lost its last button, and
+  the story always had 90 pixels or more.
+
+### For the owner to decide
+
+- **She praises ankles that are bare.** Open `?story=goose&order=2`, follow the hints and show her. She
+  says "four warm ankles", though the hints had 9 clipped, and the picture has three. Mrs. Kowalski's
+  order 3 gets "a cheese to each ankle", and the only haircut that fills it has three too.
+- **A friend's link pins a rosette on the wall, though it wins nothing.** In a fresh browser, open
+  `?story=ferry&order=3&cuts=1-4-5-6-10&finished=yes`. The picture has the large rosette, just as after
+  a win, while the shelf says that it's not won yet.
+- **The page is blank without its script,** whether that's slow to come, fails to load or is turned off.
+  Nothing tells the reader why.
+- **After a burst of changes, the address is half a second late.** Change customer 120 times in five
+  seconds by the arrow key, clip a tuft, and reload within 0.3 seconds: the cut is lost. The lag showed
+  after 60 such changes, but not after 45, nor at three a second.
+- **The notice for full storage covers most of Keep clipping** at 1280 by 800, until it's dismissed.
+
+### What was tried
+
+All but the last was on the built site, in headless Chromium. No real phone, screen reader or other
+browser was tried.
+
+- Default font sizes from 16 to 32 pixels, tablets, and windows as small as a zoom of 400% makes them.
+  Forced colors, dark mode, and the names that a screen reader is given.
+- A tap on each of the 20 tufts on five touch screens, which always aimed at the right one. Tab and
+  Shift+Tab through the page in eight windows, where the focus always showed and had its own preview.
+- Ctrl+Z in Retitle with the focus on its buttons, its backdrop or nothing, which never touched the dog.
+  Ctrl+Z with Caps Lock, Shift, AltGr, and Russian and German keys. Five quick clicks on Undo.
+- Winning with full storage and again once it was freed, after Back to a cached page, and in a tab left
+  open from an older build. Each kept its prizes. Clipping and hints also worked offline.
+- A separate model of all 56,483 haircuts of eight tufts or fewer, in which each of the nine orders can
+  be filled. All three stories were read against their causes and their orders' words.
+
 ## 2027-01-09, after Retitle
 
 Three small bugs, all in which titles are accepted. None was found in the cuts, previews, tales, Undo,
