@@ -35,10 +35,11 @@ export async function holdStill() {
 // These run here.
 
 export async function useScreen(tab, screen) {
-  const { width, height, scheme, isTouch = false } = screen
+  const { width, height, scheme, isTouch = false, font = 16 } = screen
   await tab.send("Emulation.setDeviceMetricsOverride", { width, height, deviceScaleFactor: 1, mobile: isTouch })
   await tab.send("Emulation.setTouchEmulationEnabled", { enabled: isTouch })
   await tab.send("Emulation.setEmulatedMedia", { features: [{ name: "prefers-color-scheme", value: scheme }] })
+  await tab.send("Page.setFontSizes", { fontSizes: { standard: font } })
 }
 
 export async function until(condition, what) {

@@ -43,7 +43,6 @@ async function checkPreview(tab, screen, address, number) {
 await withTab(async tab => {
   for (const screen of screens) {
     await useScreen(tab, { ...screen, scheme: "light" })
-    await tab.send("Page.setFontSizes", { fontSizes: { standard: screen.font } })
     for (const [address, number] of longPreviews) await checkPreview(tab, screen, address, number)
   }
 })
