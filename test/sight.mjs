@@ -8,6 +8,7 @@ import assert from "node:assert/strict"
 export function glance() {
   const all = selector => [...document.querySelectorAll(selector)]
   const isWhole = (owner, box) => {
+    if (box.bottom < 0 || box.top > innerHeight) return false
     const x = box.x + box.width / 2, y = box.y + box.height / 2
     const edges = [[x, box.top + 1], [x, box.bottom - 1], [box.left + 1, y], [box.right - 1, y]]
     return edges.every(edge => owner.contains(document.elementFromPoint(...edge)))
@@ -16,7 +17,7 @@ export function glance() {
   const linesOf = passage => {
     const text = new Range(), lines = []
     text.selectNodeContents(passage)
-    for (const piece of [...text.getClientRects()].filter(it => it.width > 2)) {
+    for (const piece of [...text.getClientRects()].filter(it => it.width > 2).sort((a, b) => a.y - b.y)) {
       if (lines.length === 0 || piece.y + piece.height / 2 > lines.at(-1)[0].bottom) lines.push([])
       lines.at(-1).push(piece)
     }

@@ -14,8 +14,8 @@ const windows = [
 ]
 
 const phones = [
-  [320, 568, 16, 24], [360, 520, 16, 20, 24], [360, 780, 24], [480, 780, 24], [568, 320, 16, 24], [932, 430, 24],
-  [1024, 768, 24],
+  [320, 568, 16, 24], [360, 520, 16, 20, 24], [360, 780, 24], [480, 780, 24], [480, 320, 24], [568, 320, 16, 24],
+  [932, 430, 24], [1024, 768, 24],
 ]
 
 const screensOf = (sizes, isTouch) =>
@@ -39,19 +39,21 @@ function scrollThrough(glance, selector) {
   const rewind = () => boxes.forEach(box => { box.scrollTop = 0 })
   const moves = box => {
     const before = box.scrollTop
-    box.scrollTop += 20
+    box.scrollTop += 40
     return box.scrollTop !== before
   }
 
   rewind()
   do glances.push(glance()); while (boxes.some(moves))
   rewind()
-  return glances
+  return JSON.stringify(glances) // This crosses to the script much faster than objects do.
 }
 
 // These run here.
 
-const glancesOver = (tab, selector) => tab.run(`selector => (${scrollThrough})(${glance}, selector)`, selector)
+async function glancesOver(tab, selector) {
+  return JSON.parse(await tab.run(`selector => (${scrollThrough})(${glance}, selector)`, selector))
+}
 
 async function click(tab, selector) {
   const press = it => document.querySelector(it).dispatchEvent(new MouseEvent("click", { bubbles: true, detail: 1 }))
