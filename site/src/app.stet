@@ -38,7 +38,7 @@ view Page() {
           <Scene/>
           <Tray/>
         </div>
-        <section class="sheet" aria-label="The story">
+        <section id="sheet" class="sheet" aria-label="The story">
           if salon.verdict is some(verdict) { <Finale verdict={verdict}/> } else { <Worksheet/> }
         </section>
       </tabs.Panel>

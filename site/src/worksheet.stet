@@ -36,4 +36,5 @@ fn finish() {
 
   // On a small screen the title is a long way under the owner, and she speaks first.
   Window.scroll("html", 0, 0)
+  Window.scroll("sheet", 0, 0)
 }

@@ -1,11 +1,11 @@
 body { background: var(--counter) }
 
+/* It fills the window, and outgrows it only if her words, the picture and the tray need more. */
 .salon {
   display: grid;
   grid-template-rows: auto minmax(0, 1fr);
   gap: 14px;
-  height: 100dvh;
-  min-height: 600px;
+  min-height: max(100dvh, 600px);
   max-width: 1560px;
   margin-inline: auto;
   padding: 14px 24px 20px;
@@ -35,6 +35,10 @@ body { background: var(--counter) }
   background: var(--paper);
 }
 
+/* The sheet is as tall as the stage, whatever it holds, and scrolls if that won't fit. */
+.sheet { contain: size; overflow-y: auto }
+.ramble, .finale { min-height: 6rem }
+
 .sheet > header, .sheet > footer {
   display: flex;
   flex-wrap: wrap;
@@ -56,4 +60,12 @@ body { background: var(--counter) }
   .sheet > footer { gap: 0 }
   .sheet > footer button { padding-inline: 9px }
   .sheet > footer svg { display: none }
+}
+
+/* An em here is the reader's size of text. A window that's small for it has no room for the story to
+   scroll by itself, and the whole sheet scrolls, under its buttons. */
+@media (width >= 860px) and ((width < 53.75em) or (height < 37.5em)) {
+  .sheet { scroll-padding-bottom: 8rem }
+  .sheet > :is(.ramble, .finale) { flex: 1 0 auto }
+  .sheet > footer { position: sticky; bottom: 0; background: var(--paper) }
 }

@@ -1,4 +1,5 @@
 .order-pad { display: grid; gap: 6px; padding: 8px 14px; border-bottom: 1px solid var(--edge); font-size: 0.85rem; line-height: 1.3 }
+.order-pad { container-type: inline-size }
 .order-pad p { margin: 0 }
 
 .orders { display: grid; grid-template-columns: repeat(3, minmax(0, auto)); gap: 6px }
@@ -54,10 +55,13 @@
   .order .medal { width: 1.3em }
 }
 
+/* Large text can leave too little width for anything side by side. */
+@container (width < 16rem) {
+  .orders, .conditions { grid: none }
+}
+
 /* The story keeps a few lines in a low window. An order's conditions say what the shelf's words did. */
-@media (width >= 860px) and (height < 760px) {
-  .sheet:has(.conditions) { overflow-y: auto }
-  .sheet:has(.conditions) .ramble { min-height: 6rem }
+@media (width >= 860px) and (height < 47.5em) {
   .sheet:has(.conditions) .shelf { padding-block: 4px }
   .sheet:has(.conditions) .shelf p { display: none }
   .sheet:has(.conditions) .shelf svg { width: 18px; height: 24px }

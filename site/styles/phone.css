@@ -2,13 +2,14 @@
    the tray and the buttons stay at the bottom, under the thumb. */
 @media (width < 860px), (height < 560px) and (pointer: coarse) {
   html { scroll-padding-block: 40dvh 11rem }
-  .salon { display: block; height: auto; max-width: 640px; padding: 0 0 11rem }
+  .salon { display: block; max-width: 640px; padding: 0 0 11rem }
   .masthead { justify-content: center; gap: 0; padding: 8px 8px 0 }
   .masthead h1 { width: 100%; font-size: 1.5rem; text-align: center }
+  .masthead [role="tablist"] { flex-wrap: wrap; justify-content: center; row-gap: 0 }
   .masthead [role="tab"] { font-size: 0.85rem }
   .workbench { display: block }
   .stage { display: contents }
-  .sheet { border: 0; border-radius: 0 }
+  .sheet { contain: none; overflow: hidden; border: 0; border-radius: 0 }
   .sheet > header { padding-inline: 14px }
   .sheet > header h2 { font-size: 1.15rem }
   .point { font-size: 0.8rem }
@@ -23,7 +24,7 @@
     background: var(--paper);
   }
 
-  .sheet > footer button { padding-inline: 9px; font-size: 0.85rem; white-space: nowrap }
+  .sheet > footer button { flex: initial; padding-inline: 9px; font-size: 0.85rem; line-height: 1.15; white-space: normal }
   .sheet > footer svg { display: none }
 
   .scene { position: sticky; top: -3.6rem; z-index: 1 }
@@ -72,11 +73,18 @@
   .salon:has(.line-of-story:hover) .tray:has(.quoted) { pointer-events: none }
 }
 
-/* A window that's both narrow and low has no room to keep the dog in view. */
-@media (width < 560px) and (height < 560px) {
+/* Large text makes a tall tray on a narrow screen, and the page has to end above it. */
+@media (width < 20em) {
+  .salon { padding-bottom: calc(40dvh + 3.6rem) }
+}
+
+/* A window that's low for its size of text has no room to keep the dog in view. Nor may the tray's
+   idle words take the story's last few lines. */
+@media (width < 860px) and (height < 35em), (width < 16em) and (height < 40em) {
   html { scroll-padding-top: 0 }
   .scene { position: static }
   .scene > svg { max-height: 62dvh }
+  .tray:not(:has(.quoted, .haircut)) { max-height: min(40dvh, 100dvh - 10.6rem) }
 }
 
 /* A phone on its side keeps the dog and the buttons on the left. The story scrolls on the right, with
@@ -85,16 +93,20 @@
   html { scroll-padding-top: 0 }
   .salon { max-width: none; min-height: 0; padding-left: 50vw }
   .masthead h1 { font-size: 1.25rem }
-  .masthead [role="tablist"] { flex-wrap: wrap; justify-content: center; row-gap: 0 }
 
   .scene, .scene.finished { position: fixed; inset: 0 auto 3.6rem 0; width: 50vw }
   .scene > svg { flex: 1; max-height: none }
-  .speech { min-height: 0 }
+  .speech { flex: none; min-height: 0 }
   .sheet > footer { width: 50vw; padding-inline: 8px }
   .sheet > footer button { padding-inline: 7px; font-size: min(0.85rem, 2.1vw) }
 
   .tray { inset: auto 0 0 50vw; max-height: 100dvh; padding-inline: 14px }
+  .tray:not(:has(.quoted, .haircut)) { max-height: calc(100dvh - 7rem) }
   .line-of-story .words { font-size: 0.95rem }
+
+  /* In large text, her opinion can be longer than the screen. */
+  .scene.finished { overflow-y: auto }
+  .scene.finished > svg { min-height: 20dvh; overflow: hidden }
 
   /* Snip follows the effects, which then have the tray's whole width. */
   .forecast { flex-wrap: wrap; justify-content: start; gap: 5px }

@@ -10,7 +10,7 @@
 }
 
 .scene > svg {
-  flex: 1;
+  flex: 1 0 200px;
   width: 100%;
   min-height: 0;
   overflow: visible;

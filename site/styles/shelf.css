@@ -1,9 +1,13 @@
-.shelf { padding: 8px 14px; border-top: 1px solid var(--edge); font-size: 0.8rem; text-align: center }
+.shelf { container-type: inline-size; padding: 8px 14px; border-top: 1px solid var(--edge); font-size: 0.8rem; text-align: center }
 .shelf p { margin: 0 0 4px; color: var(--muted-foreground) }
 .shelf ul { display: flex; justify-content: space-evenly; gap: 4px; margin: 0; padding: 0; list-style: none }
 .shelf li { display: grid; justify-items: center; margin: 0; color: var(--muted-foreground) }
 .shelf li.won { color: inherit; font-weight: 700 }
 .shelf svg { width: 27px; height: 36px; overflow: visible }
+
+@container (width < 16rem) {
+  .shelf ul { flex-wrap: wrap; column-gap: 12px }
+}
 
 /* Until it's won, a rosette is only an outline. */
 .rosette { fill: var(--paper); stroke: var(--curl); stroke-width: 2.5; stroke-linejoin: round }

@@ -43,8 +43,7 @@
   box-shadow: inset 0 0 0 1px var(--curl);
   color: var(--ink);
   font-weight: 600;
-  white-space: nowrap;
 }
 
 .point { padding: 4px 12px; transition: background 0.6s }
-.new-cause { margin-inline-start: 8px; padding: 1px 8px; font-size: 0.72rem }
+.new-cause { margin-inline-start: 8px; padding: 1px 8px; font-size: 0.72rem; white-space: nowrap }
