@@ -17,9 +17,22 @@ export function lineNumbers() {
   return [...document.querySelectorAll("[data-line]")].map(line => Number(line.dataset.line))
 }
 
+export function middleOf(selector) {
+  const box = document.querySelector(selector).getBoundingClientRect()
+  return { x: box.x + box.width / 2, y: box.y + box.height / 2 }
+}
+
 export function middleOfNumber(number) {
   const label = [...document.querySelectorAll(".tuft-number")].find(it => it.textContent == number)
   const box = label.getBoundingClientRect()
+  return { x: box.x + box.width / 2, y: box.y + box.height / 2 }
+}
+
+// Scrolls the page and the sheet as far as they'll go toward putting a line in the middle of the window.
+export function scrollToLine(number) {
+  const line = document.querySelector(`[data-line="${number}"]`)
+  line.scrollIntoView({ block: "center" })
+  const box = line.getBoundingClientRect()
   return { x: box.x + box.width / 2, y: box.y + box.height / 2 }
 }
 
@@ -59,7 +72,10 @@ export async function open(tab, address) {
 
 // A mouse points and then clicks, and a finger taps twice. Both go for the number that the tuft wears.
 export async function touchTuft(tab, screen, number, isCut) {
-  const point = await tab.run(middleOfNumber, number)
+  await touchPoint(tab, screen, await tab.run(middleOfNumber, number), isCut)
+}
+
+export async function touchPoint(tab, screen, point, isCut) {
   if (screen.isTouch) {
     await tab.send("Input.dispatchTouchEvent", { type: "touchStart", touchPoints: [point] })
     await tab.send("Input.dispatchTouchEvent", { type: "touchEnd", touchPoints: [] })

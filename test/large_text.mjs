@@ -2,15 +2,10 @@
 // A reader whose browser has very large text reads the story and finishes it, by the wheel and clicks alone.
 import assert from "node:assert/strict"
 import { withTab } from "./chromium.mjs"
-import { holdStill, lineNumbers, open, until, useScreen } from "./groomer.mjs"
+import { holdStill, lineNumbers, middleOf, open, touchPoint, until, useScreen } from "./groomer.mjs"
 import { expectAllSeen, glance, pictureHeight, scrollsSideways } from "./sight.mjs"
 
 // These run in the page.
-
-function middleOf(selector) {
-  const box = document.querySelector(selector).getBoundingClientRect()
-  return { x: box.x + box.width / 2, y: box.y + box.height / 2 }
-}
 
 function distanceScrolled() {
   return [...document.querySelectorAll("*")].reduce((sum, it) => sum + it.scrollTop, 0)
@@ -35,12 +30,7 @@ async function readToTheEnd(tab, screen, where) {
   expectAllSeen(glances, where)
 }
 
-async function click(tab, selector) {
-  const point = await tab.run(middleOf, selector)
-  for (const type of ["mousePressed", "mouseReleased"]) {
-    await tab.send("Input.dispatchMouseEvent", { type, ...point, button: "left", clickCount: 1 })
-  }
-}
+const click = async (tab, screen, selector) => touchPoint(tab, screen, await tab.run(middleOf, selector), true)
 
 async function checkOrder(tab) {
   const screen = { width: 860, height: 760, font: 24, scheme: "light" }
@@ -48,7 +38,7 @@ async function checkOrder(tab) {
   await open(tab, "/?story=ferry&order=3&cuts=1-4-5-6-10")
   assert.deepEqual(await tab.run(lineNumbers), [3, 8, 13, 16, 17, 18, 19, 20])
   await readToTheEnd(tab, screen, "a filled order")
-  await click(tab, "#finish")
+  await click(tab, screen, "#finish")
   await until(async () => await textOf(tab, "#tale-title") === "Nothing to Declare", "the tale")
   assert.equal((await textOf(tab, ".shelf .won")).trim(), "a racket")
   assert(await tab.run(() => document.querySelector(".reply .awarded") !== null), "it won no medal")
@@ -66,7 +56,7 @@ async function checkLowWindow(tab) {
   await open(tab, "/?story=ferry&order=2&cuts=1-4-5-6-10-20&finished=yes")
   assert(await tab.run(pictureHeight) >= 200, "the picture is too small")
   await readToTheEnd(tab, screen, "a finished tale")
-  await click(tab, ".finish")
+  await click(tab, screen, ".finish")
   await until(async () => /Copied|wouldn't copy/.test(await textOf(tab, ".toasts")), "an answer to Copy tale and link")
 }
 

@@ -33,6 +33,24 @@ export function glance() {
   }
 }
 
+// The preview's marks and words, and those of them that are off the screen or under something else.
+export function previewInView() {
+  const all = selector => [...document.querySelectorAll(selector)].filter(it => it.checkVisibility())
+  const isWhole = part => {
+    const box = part.getBoundingClientRect(), owner = part.closest(".scene > svg") ?? part
+    const x = box.x + box.width / 2, y = box.y + box.height / 2
+    const edges = [[x, box.top + 1], [x, box.bottom - 1], [box.left + 1, y], [box.right - 1, y]]
+    return edges.every(edge => owner.contains(document.elementFromPoint(...edge)))
+  }
+
+  const marks = all(".cut-line"), words = all(".causes, .effects li, .tray button")
+  return {
+    marks: marks.map(it => Number(it.dataset.tuft)),
+    words: words.map(it => it.textContent),
+    hidden: [...marks, ...all(".quoted"), ...words].filter(it => !isWhole(it)).map(it => it.dataset.tuft ?? it.textContent),
+  }
+}
+
 // The height that the picture is drawn at, less any of it that's cut off or under the tray.
 export function pictureHeight() {
   const box = selector => document.querySelector(selector).getBoundingClientRect()

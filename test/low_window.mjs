@@ -1,0 +1,31 @@
+#!/usr/bin/env node
+// In a low window, a preview's marks and all its words are in view together.
+import assert from "node:assert/strict"
+import { setTimeout as sleep } from "node:timers/promises"
+import { withTab } from "./chromium.mjs"
+import { lineNumbers, middleOf, open, scrollToLine, touchPoint, until, untilAimedAt, useScreen } from "./groomer.mjs"
+import { previewInView } from "./sight.mjs"
+
+async function checkShortPhone(tab, width, height) {
+  const screen = { width, height, scheme: "light", isTouch: true }
+  await useScreen(tab, screen)
+  await open(tab, "/?story=goose&cuts=1-3-4-7-9-10-12")
+  await touchPoint(tab, screen, await tab.run(scrollToLine, 8), false)
+  await untilAimedAt(tab, 8)
+  assert.deepEqual(await tab.run(previewInView), {
+    marks: [8, 17, 18, 19, 20],
+    words: [
+      "Causes4 gone6 in use", "Takes 17, 18, 19 and 20 with it", "Loses the punchline", "Turns it into small talk", "Snip",
+    ],
+    hidden: [],
+  })
+
+  await sleep(200) // A preview has to have been up for a tenth of a second.
+  await touchPoint(tab, screen, await tab.run(middleOf, ".tray button"), true)
+  await until(async () => `${await tab.run(lineNumbers)}` === "6", "Snip to leave only 6")
+}
+
+await withTab(async tab => {
+  await checkShortPhone(tab, 375, 553)
+  await checkShortPhone(tab, 360, 520)
+})
