@@ -3,7 +3,9 @@
 import assert from "node:assert/strict"
 import { setTimeout as sleep } from "node:timers/promises"
 import { withTab } from "./chromium.mjs"
-import { lineNumbers, middleOf, open, scrollToLine, touchPoint, until, untilAimedAt, useScreen } from "./groomer.mjs"
+import {
+  lineNumbers, middleOf, middleOfNumber, open, scrollToLine, touchPoint, until, untilAimedAt, useScreen,
+} from "./groomer.mjs"
 import { previewInView } from "./sight.mjs"
 
 async function checkShortPhone(tab, width, height) {
@@ -25,7 +27,30 @@ async function checkShortPhone(tab, width, height) {
   await until(async () => `${await tab.run(lineNumbers)}` === "6", "Snip to leave only 6")
 }
 
+async function checkWideWindow(tab, width, height) {
+  const screen = { width, height, scheme: "light" }
+  await useScreen(tab, screen)
+  for (const placeOf of [middleOfNumber, scrollToLine]) {
+    await open(tab, "/?story=goose&cuts=1-3")
+    const point = await tab.run(placeOf, 4), dog = await tab.run(middleOfNumber, 4)
+    await touchPoint(tab, screen, point, false)
+    await untilAimedAt(tab, 4)
+    assert.deepEqual(await tab.run(previewInView), {
+      marks: [4, 5],
+      words: [
+        "An opening, which needs no cause", "Takes 5 with it", "8 will lean on 6", "10 will lean on 7",
+        "Turns it into a courtship",
+      ],
+      hidden: [],
+    })
+
+    assert.deepEqual(await tab.run(middleOfNumber, 4), dog, "the dog moved")
+  }
+}
+
 await withTab(async tab => {
+  await checkWideWindow(tab, 1093, 500)
+  await checkWideWindow(tab, 860, 480)
   await checkShortPhone(tab, 375, 553)
   await checkShortPhone(tab, 360, 520)
 })
