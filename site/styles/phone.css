@@ -60,12 +60,16 @@
   .scene.finished, .finished + .tray { position: static; box-shadow: none }
 }
 
-/* The narrowest phones can spare no more height for a preview's causes. */
-@media (width < 360px) {
+/* A narrow or short phone packs a preview tightly, to fit all of it under the dog's ankles. */
+@media (width < 360px), (width < 560px) and (520px <= height < 700px) {
   .tray { gap: 3px; padding: 6px 8px }
-  .tray .words { font-size: 0.88rem; line-height: 1.2 }
+  .tray:has(.quoted) { max-height: 45dvh }
   .effects { gap: 3px }
   .effects li { padding: 0 6px }
+}
+
+@media (width < 360px) {
+  .tray .words { font-size: 0.88rem; line-height: 1.2 }
 }
 
 /* A preview that rose over the mouse would take it off its line, and close itself. */
@@ -80,7 +84,7 @@
 
 /* A window that's low for its size of text has no room to keep the dog in view. Nor may the tray's
    idle words take the story's last few lines. */
-@media (width < 860px) and (height < 35em), (width < 16em) and (height < 40em) {
+@media (width < 860px) and (height < 32.5em), (width < 22.5em) and (height < 35em), (width < 16em) and (height < 40em) {
   html { scroll-padding-top: 0 }
   .scene { position: static }
   .scene > svg { max-height: 62dvh }
