@@ -62,6 +62,17 @@ body { background: var(--counter) }
   .sheet > footer svg { display: none }
 }
 
+/* A mouse can't scroll to a preview's words without closing it, so a low window holds the whole stage. */
+@media (width >= 860px) and (height < 600px) and (not (pointer: coarse)) {
+  .salon { gap: 6px; min-height: max(100dvh, 480px); padding-block: 6px 8px }
+  .stage { grid-template-rows: minmax(0, 1fr) 8.4rem }
+  .salon .scene > svg { flex-basis: 10rem }
+  .salon .tuft-number { font-size: 27px }
+  .salon .tray { gap: 3px; padding: 6px 12px }
+  .salon .effects { gap: 3px }
+  .salon .effects li { padding-block: 0 }
+}
+
 /* An em here is the reader's size of text. A window that's small for it has no room for the story to
    scroll by itself, and the whole sheet scrolls, under its buttons. */
 @media (width >= 860px) and ((width < 53.75em) or (height < 37.5em)) {
