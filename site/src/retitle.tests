@@ -119,3 +119,32 @@ test "retitling a filled order wins nothing, and leaves her answer and the histo
   expect tab.address() == "/?story=ferry&order=3&cuts=1-4-5-6&goose=1"
   expect not tab.is_visible("Retitle")
 }
+
+test "invisible characters can't get a linking word into a title, typed or in an address" {
+  (typed, spelled) = each(
+    (
+      "\u{200f}e\u{200f}s\u{200f}u\u{200f}a\u{200f}c\u{200f}e\u{200f}b",
+      "%E2%80%8Fe%E2%80%8Fs%E2%80%8Fu%E2%80%8Fa%E2%80%8Fc%E2%80%8Fe%E2%80%8Fb",
+    ),
+    ("And\u{3164}so\u{3164}she", "And%E3%85%A4so%E3%85%A4she"),
+    ("\u{200f}o\u{200f}s", "%E2%80%8Fo%E2%80%8Fs"),
+    ("\u{61c}o\u{61c}s", "%D8%9Co%D8%9Cs"),
+  )
+
+  tab = open_tab("{haunting}&title={spelled}")
+  expect shown_title(tab) == "The First Wife" and tab.address() == haunting
+  retitle(tab, "Maud")
+  retitle(tab, typed)
+  expect reason(tab) == "That has a hidden control character in it. Try typing it afresh."
+  expect shown_title(tab) == "Maud" and tab.address() == "{haunting}&title=Maud"
+}
+
+test "Hebrew, Arabic, Korean and joined emoji are saved, and a lone mark or filler is blank" {
+  title = each("שלום עולם", "حكاية الإوزة", "거위 이야기", "Maud 👩\u{200d}👩\u{200d}👧")
+  tab = open_tab(haunting)
+  retitle(tab, title)
+  tab.reload()
+  expect shown_title(tab) == title
+  retitle(tab, each("\u{200f}", "\u{3164}"))
+  expect shown_title(tab) == "The First Wife" and not is_asking(tab)
+}
