@@ -38,6 +38,31 @@ test "a control character is refused" {
   expect read_title("Maud {control}os") fails Flaw.control_character
 }
 
+fn chars_with(property: Str) -> List<Char> {
+  ranges = unicode.property_ranges(property) else panic("Unicode has no {property}")
+  var chars = List<Char>()
+  for range in ranges.chunks(2) {
+    for code in range[0]..=range[1] { chars.push(Char(u32(code))) }
+  }
+
+  chars
+}
+
+// The Hangul fillers are the only letters that are invisible.
+test "of all that's invisible, just what sets a direction and the Hangul fillers are refused" {
+  directing = chars_with("Bidi_Control")
+  for char in chars_with("Default_Ignorable_Code_Point") {
+    expect read_title("{char}") is none and read_title(" {char} {char}") is none
+    for typed in ["{char}Maud", "Ma{char}ud", "Maud {char}"] {
+      if directing.has(char) or unicode.is_letter(char) {
+        expect read_title(typed) fails Flaw.control_character
+      } else {
+        expect read_title(typed) is not none
+      }
+    }
+  }
+}
+
 test "a linking word is refused, whatever is beside it or hidden in it" {
   word = each(
     "so",
