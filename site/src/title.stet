@@ -50,16 +50,33 @@ fn flaw_in(text: Str) -> Flaw? {
 
   if text.char_count() > longest_title { return :too_long(text.char_count()) }
   for char in text.chars {
-    if is_control(char) { return :control_character }
+    if is_control(char) or sets_direction(char) or is_hangul_filler(char) {
+      return :control_character
+    }
   }
 
-  at = try unicode.words(text).find_where(word => has_linking_word(in_plain_letters(word)))
+  at = try unicode.words(text).find_where(may_read_as_link)
   :linking_word(at + 1)
 }
 
-// The last two override the direction of text, which could spell a linking word backward.
-fn is_control(char: Char) -> Bool {
-  char is '\u{0}'..='\u{1f}' | '\u{7f}'..='\u{9f}' | '\u{202d}' | '\u{202e}'
+fn is_control(char: Char) -> Bool { char is '\u{0}'..='\u{1f}' | '\u{7f}'..='\u{9f}' }
+
+// These could have a linking word that's typed backward drawn forward.
+fn sets_direction(char: Char) -> Bool {
+  char is '\u{61c}' | '\u{200e}' | '\u{200f}' | '\u{202a}'..='\u{202e}' | '\u{2066}'..='\u{2069}'
+}
+
+// These take room like a space, which could set a linking word apart.
+fn is_hangul_filler(char: Char) -> Bool {
+  char is '\u{115f}' | '\u{1160}' | '\u{3164}' | '\u{ffa0}'
+}
+
+// Five invisible characters are drawn as boxes by a font that lacks them, so a word is read both
+// ways.
+fn may_read_as_link(word: Str) -> Bool {
+  parts = unicode.split_where(word, char => char is '\u{180f}' | '\u{1bca0}'..='\u{1bca3}')
+  has_linking_word(in_plain_letters(word))
+    or parts.any(it => has_linking_word(in_plain_letters(it)))
 }
 
 // The search for linking words knows only A to Z. So an x stands in for any other Latin letter or

@@ -28,9 +28,13 @@ test "an accent that's typed apart from its letter counts, and stays apart" {
   expect read_title("e\u{301}".repeat(21)) fails Flaw.too_long(42)
 }
 
-test "any alphabet is kept as it was typed, with its joiners and its marks of direction" {
-  typed = each("Гусь и майор", "第一任妻子", "می\u{200c}خواهم", "האווז\u{200f}!", "👩\u{200d}🦳")
+test "any alphabet is kept as it was typed, with its joiners" {
+  typed = each("Гусь и майор", "第一任妻子", "می\u{200c}خواهم", "האווז!", "👩\u{200d}🦳")
   expect read_title(typed) == typed
+}
+
+test "a mark of direction is refused, even in a title that's written right to left" {
+  expect read_title("האווז\u{200f}!") fails Flaw.control_character
 }
 
 test "a control character is refused" {
@@ -75,6 +79,8 @@ test "a linking word is refused, whatever is beside it or hidden in it" {
     "so×",
     "s\u{200b}o",
     "so\u{fe0f}",
+    "s\u{1bca0}o",
+    "And\u{1bca0}so",
   )
   expect read_title(word) fails Flaw.linking_word(1)
   expect read_title(" Maud  Left {word} Soon") fails Flaw.linking_word(3)
