@@ -109,3 +109,23 @@ test "two tabs add to the same medals" {
 
   expect medals(first) == [2, 3] and medals(second) == [2, 3]
 }
+
+test "she doesn't praise an ankle that's bare" {
+  (address, ankles) = each(
+    ("goose&order=2&cuts=1-3-4-7-9-10-12", 3),
+    ("goose&order=2&cuts=1-4-7-10-12-13-19", 4),
+    ("ferry&order=3&cuts=1-4-5-6-10", 3),
+  )
+
+  tab = open_tab("/?story={address}")
+  expect standing(tab).count(it => it is 8 | 9 | 17 | 18) == ankles
+  tab.click("Show the owner")
+  expect tab.count(css(".reply .awarded")) == 1
+  said = tab.texts(css(".speech, .reply .words, .tray .words"))
+  expect said.size == 3
+  for words in if ankles == 4 { ["three", "bare"] } else { ["four", "each ankle"] } {
+    expect said.filter(it => it.contains(words)) == []
+  }
+
+  expect said.filter(it => it.contains("his ankles")) == [] or ankles == 4
+}
