@@ -7,7 +7,7 @@ pub table Haircut | title: Prose         | remark: Prose {
   dandelion       | "The Dandelion"      | "It's all gone to his head. I daren't take him out in a wind."
   lion            | "The Bankrupt Lion"  | "He's very grand from the front. I shall have him enter rooms slowly."
   footstool       | "The Footstool"      | "He looks upholstered. Somebody is going to sit on him."
-  bedsocks        | "The Bedsocks"       | "Well, his ankles will be warm, if nothing else is."
+  bedsocks        | "The Bedsocks"       | "Well, he'll be warm in his socks, if nowhere else."
   duster          | "The Feather Duster" | "At least he can do the skirting boards."
   archipelago     | "The Archipelago"    | "A bit here and a bit there. Is that how they're wearing them in Paris?"
 }

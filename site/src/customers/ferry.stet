@@ -292,7 +292,7 @@ fn orders() -> List<Order> {
       haircut: :bedsocks,
       snips: 5,
       request: "A racket, and it's Harold who drove me to it. Bedsocks, with room for a small Brie. Quickly, now.",
-      praise: "All Harold's doing, and a cheese to each ankle. You never saw us, and there's a Brie in your coat.",
+      praise: "All Harold's doing, with three socks for the cheese and a bare leg to show Customs. You never saw us, and there's a Brie in your coat.",
     },
   ]
 }

@@ -296,7 +296,7 @@ fn orders() -> List<Order> {
       haircut: :bedsocks,
       snips: 7,
       request: "I'd like a ghost, and it's to be the Major's fault. Bedsocks for the dog, as it turns chilly.",
-      praise: "His wife, his fault, and four warm ankles. I've come over all gooseflesh, and I mean that kindly.",
+      praise: "His wife, his fault, and bedsocks to be seen dead in. I've come over all gooseflesh, and I mean that kindly.",
     },
     Order {
       number: 3,

@@ -331,7 +331,7 @@ fn orders() -> List<Order> {
       haircut: :lion,
       snips: 7,
       request: "A swindle, with the cup hanging on my bet. Make him a lion who has known better days.",
-      praise: "The cup nobbled, the bet safe, and a lion with nothing behind him. He shall be our chairman.",
+      praise: "The cup nobbled, the bet safe, and a lion without a penny behind him. He shall be our chairman.",
     },
     Order {
       number: 3,
