@@ -32,7 +32,7 @@ been tried only in Chromium.
   brings hers back.
 
 On a phone held sideways, the whole dog and the buttons stay on the left, and the story scrolls on the
-right, above the preview.
+right, above the preview. With large text, or in a low window, the whole sheet scrolls under its buttons.
 
 The address holds all three haircuts and their orders, so you can reload it, bookmark it or send it to
 a friend. A copied tale's link has just its own dog, order and title. Rosettes and medals are kept in
@@ -63,14 +63,19 @@ story.**
   slants. The compiler checks text that's written out, and text that's pieced together is checked as
   the page runs.
 - *Only tested:* that the stock phrases, such as "So naturally", say the right word, and that a
-  reader's title is refused for either word. For all other text, a test reads the source, the style
-  sheets and index.html, and allows the words only in comments, tale.stet and prose.stet.
+  reader's title is refused for either word, even where an invisible character turns it round or sets
+  it apart. For all other text, a test reads the source, the style sheets and index.html, and allows
+  the words only in comments, tale.stet and prose.stet.
 - *Not checked:* whether a cause makes sense, which is the author's judgment; Stet's own notices, apart
   from the one for full storage; and what a reader has typed and not saved. A title can still show
-  either word, by look-alike letters or by some invisible characters (see REVIEWS.md).
+  either word by look-alike letters.
 
 **3. Before a cut, the preview marks exactly the tufts that will fall with it.** At every moment, no
 other tuft looks marked: a mark goes the moment that its preview does, and only the dyes fade.
+The marks and all the preview's words are in view together, whether a tuft or a line was aimed at. That
+holds at the ordinary font size, from 360 by 520 up on an upright phone, and from 860 by 480 up with a
+mouse. Outside those limits, the dog or the words may be out of sight, and with large text a long
+preview may cover its own tuft, which then has to be clipped by its line.
 
 - *Proved:* a press cuts only if that tuft's preview has been open for a tenth of a second. It then
   removes just the tufts that the preview lists, brings none back, and leaves the other dogs alone.
@@ -79,8 +84,8 @@ other tuft looks marked: a mark goes the moment that its preview does, and only 
   owner all close it. A pointer that moves off doesn't close the keyboard's preview, nor the other way
   round.
 - *Only tested:* that the red marks are on just the tufts that the preview lists, and that none
-  lingers. That the marks and words can be seen is tested in some sizes of window. In a low one, the
-  dog or the words may be scrolled out of sight.
+  lingers. That the marks and words are in view together, for the tallest previews and some others, at
+  the limits and in some larger sizes.
 
 **4. An arrow touches the number of no standing tuft but the two that it joins.** It runs unbroken and
 inside the picture, and may cross wool.
@@ -111,14 +116,17 @@ called in use, spare or gone, and an opening says that it needs none. No preview
 **7. A medal is won only by showing a haircut that fills its order.** An order is filled when the tale
 has its ending, the blame's first tuft stands and leans on the second, the haircut has its name, the
 cuts number no more than its snips, eight tufts or fewer stand, and the tip of the tail is on.
-Otherwise the owner names every condition that was missed, and no other.
+Otherwise the owner names every condition that was missed, and no other. Her praise is true of every
+haircut that fills the order.
 
 - *Proved:* an order is filled just when those six hold. A medal is never awarded unless the owner has
   been shown a dog that fills that order. For a filled order she gives the remark that was written for
   it. Otherwise she makes as many complaints as there are missed conditions.
 - *Only tested:* that a filled order does get its medal, under the right customer, and that opening a
   link wins nothing. Also the nine orders' terms, the haircut's name and the tufts that count toward
-  it, and that the ticks and complaints are about the right conditions.
+  it, and that the ticks and complaints are about the right conditions. For every haircut that fills an
+  order, that she doesn't miscount its ankles or the wool behind. The rest of her praise is the
+  author's judgment.
 
 **8. An order changes no haircut or history, and never forbids a cut.** Each dog has its own, or none.
 It can be taken, swapped or dropped at any time while clipping, and cuts already made count. Undo and
@@ -145,7 +153,8 @@ nothing, and goes when the haircut, the order or the customer changes.
 opens the link.** Spaces at its ends are dropped, and a run of them becomes one. What's left is plain
 text in any alphabet, of up to 40 code points. A title that can't be used is refused with a reason, and
 the tale keeps the one that it had. The address holds it as `title=`, which is tidied in the same way,
-and ignored if it can't be used or the tale isn't finished.
+and ignored if it can't be used or the tale isn't finished. A title that isn't blank can't be used if it
+holds an invisible character that sets the direction of text, or a Hangul filler.
 
 - *Proved:* a saved title has at most 40 code points. Its spelling in a link decodes to the very same
   title, and has no `&` or `#` to cut it short.
@@ -171,6 +180,13 @@ one of her five endings.**
   written for it. Each standing tuft has the same slant as its line.
 - *Only tested:* that the rosette is then awarded, and at no other time, and the rest of her opinion.
 
+**13. Large text never puts the story or a button out of reach.** At font sizes up to 24 pixels, the
+story or tale shows at least three lines at a time, and every button can be reached whole, by scrolling
+up and down if need be. The picture is at least 200 pixels tall in a desktop window from 860 by 600 up.
+The reader's text isn't shrunk to make room.
+
+- *Only tested:* all of it, in Chromium, on 23 screens of different sizes and fonts.
+
 **The owner has also decided these.**
 
 - Haircuts live only in the address. Opening the bare site starts three fresh dogs.
@@ -186,7 +202,7 @@ one of her five endings.**
 - The address has `order=2` for the dog on the table, and `ferry-order=3` for one that's waiting. Like
   `cuts`, `order` is read only if the address names a story.
 
-**The titles left these open, and the page does this.**
+**And these, which the titles left open.**
 
 - **A title that says "because" or "so" is refused,** typed or in an address, since rule 2 keeps those
   words for real causes. The reason can't quote the word either, and gives its place in the title.
@@ -196,6 +212,12 @@ one of her five endings.**
 - A title is refused if it has a control character, or one that forces its letters' direction.
 - The field opens with the reader's title selected, or empty if the tale has the owner's.
 
+**The titles have these limits.**
+
+- Look-alike letters pass, such as a Cyrillic о in "Sо".
+- A ligature can get a longer word refused as "so", as the single character ﬁ does in "Soﬁa".
+- A blank Braille cell, U+2800, counts as something seen, so a title of just that isn't blank.
+
 ### The tests
 
 - preview.tests and visit.tests compare the page with plain_story.tests, a slow account of a haircut
@@ -204,9 +226,11 @@ one of her five endings.**
   and title.
 - order.tests and hint.tests compare the conditions and the hints with plain_order.tests, which tries
   every cut in every order. order_pad.tests, asking.tests and medals.tests work them on the page, and
-  win all nine medals. test/quick_hint.mjs times the hardest hints.
+  win all nine medals. test/quick_hint.mjs times the hardest hints. remarks.tests reads what she says
+  of each haircut that fills an order.
 - title.tests compares the reading of a title with a plain account. retitle.tests and titled_link.tests
   work it on the page and in the address, and test/titles.mjs by real keys and taps.
+  test/title_as_drawn.mjs reads titles with each invisible character as Chromium draws them.
 - rules.tests checks the first three rules on the page after generated cuts, and source.tests reads
   the source.
 - aim.tests mixes the mouse and the keyboard in generated orders, and test/wheel.mjs scrolls the story
@@ -220,6 +244,10 @@ one of her five endings.**
   buttons, with an order and without, and that the conditions and Hint can be reached.
 - test/long_preview.mjs reads the longest previews in narrow windows, and test/mishaps.mjs tries a
   refused copy and Back from a fragment.
+- test/low_window.mjs and test/marks_and_words.mjs check that a preview's marks and words are in view
+  together.
+- test/large_text.mjs finishes a tale in very large text by the wheel and clicks, and
+  test/within_reach.mjs scrolls through each layout for the story and every button.
 - Other tests work each control, and win each of the fifteen rosettes.
 
 ## Where things are
