@@ -71,8 +71,7 @@ fn is_hangul_filler(char: Char) -> Bool {
   char is '\u{115f}' | '\u{1160}' | '\u{3164}' | '\u{ffa0}'
 }
 
-// Five invisible characters are drawn as boxes by a font that lacks them, so a word is read both
-// ways.
+// Five invisible characters may be drawn as boxes, which end a word, so it's read both ways.
 fn may_read_as_link(word: Str) -> Bool {
   parts = unicode.split_where(word, char => char is '\u{180f}' | '\u{1bca0}'..='\u{1bca3}')
   has_linking_word(in_plain_letters(word))

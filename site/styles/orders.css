@@ -1,5 +1,13 @@
-.order-pad { display: grid; gap: 6px; padding: 8px 14px; border-bottom: 1px solid var(--edge); font-size: 0.85rem; line-height: 1.3 }
-.order-pad { container-type: inline-size }
+.order-pad {
+  container-type: inline-size;
+  display: grid;
+  gap: 6px;
+  padding: 8px 14px;
+  border-bottom: 1px solid var(--edge);
+  font-size: 0.85rem;
+  line-height: 1.3;
+}
+
 .order-pad p { margin: 0 }
 
 .orders { display: grid; grid-template-columns: repeat(3, minmax(0, auto)); gap: 6px }
