@@ -86,3 +86,14 @@ test "Stet's notice that a rosette wasn't saved says neither because nor so" {
   expect count_linking_words(tab.texts(css("body"))[0])
     == count_linking_words(tab.texts(css(".tale"))[0])
 }
+
+test "README.md's example works as it's shown" {
+  tab = open_tab("/?story=goose")
+  expect standing(tab).size == 20 and tab.is_visible("Sounds like a rescue")
+  clip(tab, [2, 3, 4, 6])
+  expect standing(tab).size == 7
+  tab.click("Show the owner")
+  expect tab.is_visible("Major and Mrs.") and tab.is_visible("The Archipelago")
+  expect tab.has_text(css(".speech"), "I seem to be in love with the Major.")
+  expect tab.has_text(css(".shelf .won"), "a courtship")
+}
