@@ -1,4 +1,4 @@
-import ./groomer { joins, numbers_in_the_way, points_along }
+import ./arrow_paths { joins, numbers_in_the_way, points_along }
 
 // An arrow's path depends only on its ends, so this covers any story and any cuts.
 test "an arrow between any two tufts stays in the picture, and clear of every other number" {

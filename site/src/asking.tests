@@ -1,8 +1,6 @@
 // Hint, as a reader meets it.
 import test_tabs { BrowserTab, css, open_tab }
-import ./groomer { clip, marked, met, order_button, shown_hint, standing, tuft }
-import ./medals { medals }
-import ./shelf { rosettes }
+import ./groomer { clip, marked, medals, met, order_button, rosettes, shown_hint, standing, tuft }
 
 with test_tabs
 

@@ -1,6 +1,5 @@
-// What the page tests do and read. Tufts go by the numbers that they wear, from 1.
-import test_tabs { BrowserTab, css, wait }
-import ./coat { spots }
+// Helpers for what the page tests do and read. Tufts go by the numbers that they wear, from 1.
+import test_tabs { BrowserTab, css, open_tab, wait }
 
 pub fn tuft(number: Int) -> Text { css(".tuft[data-tuft='{number}']") }
 
@@ -19,6 +18,10 @@ pub fn clip(tab: BrowserTab, numbers: [Int]) {
     wait(1s)
   }
 }
+
+// A click as a finger's tap arrives. It moves neither the pointer nor the focus, which would aim or
+// close the scissors by themselves.
+pub fn touch(tab: BrowserTab, target: Str) { tab.fire_event(target, "click") }
 
 pub fn numbers_in(tab: BrowserTab, selector: Str) -> List<Int> {
   tab.texts(css(selector)).map(text => text.to_int() else panic("{text} isn't a number"))
@@ -59,53 +62,28 @@ pub fn shown_hint(tab: BrowserTab) -> Text { tab.texts(css(".hint p")).join("") 
 
 pub fn met(tab: BrowserTab) -> List<Text> { tab.texts(css(".met .condition")) }
 
-// Whether these are all the group's arrows, each drawn from beside one tuft to beside the other.
-pub fn has_arrows(tab: BrowserTab, group: Str, arrows: [(Int, Int)]) -> Bool {
-  tab.count(css(".{group} .thread")) == arrows.size
-    and arrows.all(((from, to)) => joins(arrow(tab, group, from, to), from, to))
+pub fn rosettes(tab: BrowserTab) -> List<Text> {
+  tab.texts(css(".shelf .won")).map(it => it.replace("(Won)", "").trim())
 }
 
-// The SVG path of an arrow on the page.
-pub fn arrow(tab: BrowserTab, group: Str, from: Int, to: Int) -> Text {
-  line = css(".{group} [data-from='{from}'][data-to='{to}'] .thread-line")
-  tab.attribute(line, "d") else panic("an arrow has a path")
-}
-
-pub fn joins(path: Str, from: Int, to: Int) -> Bool {
-  is_beside(from, point_along(path, 0.0)) and is_beside(to, point_along(path, 1.0))
-}
-
-fn is_beside(number: Int, point: (F64, F64)) -> Bool {
-  (spots[number - 1].x - point.0).abs() < 24.0 and (spots[number - 1].y - point.1).abs() < 24.0
-}
-
-// The numbers that an arrow touches or grazes on its way, whether or not their tufts are standing.
-// A phone's two digits reach 24 from the middle of their tuft, and an arrow is 4 to each side.
-pub fn numbers_in_the_way(path: Str, from: Int, to: Int) -> List<Int> {
-  points = points_along(path)
-  List.filled_by(spots.size, at => at + 1).filter(number => {
-    spot = spots[number - 1]
-    number != from
-      and number != to
-      and points.any(((x, y)) => (x - spot.x).hypot(y - spot.y) < 28.0)
+// The orders that have a medal beside them, for the dog that's being clipped.
+pub fn medals(tab: BrowserTab) -> List<Int> {
+  won = [1, 2, 3].filter(number => {
+    tab.attribute(css("[data-order='{number}'] .medal"), "aria-label") == "Medal won"
   })
+
+  expect tab.count(css(".order .awarded")) == won.size and tab.count(css(".order .medal")) == 3
+  won
 }
 
-pub fn points_along(path: Str) -> List<(F64, F64)> {
-  List.filled_by(301, step => point_along(path, F64(step) / 300.0))
+pub fn shown_title(tab: BrowserTab) -> Text { tab.texts(css("#tale-title")).join("") }
+
+pub fn copied_lines(tab: BrowserTab) -> List<Text> {
+  tab.click("Copy tale and link")
+  (tab.copied() else panic("nothing was copied")).lines().map(line => "{line}")
 }
 
-// The path has to be a single Bézier curve, which leaves no room for a break.
-fn point_along(path: Str, share: F64) -> (F64, F64) {
-  words = path.words().list()
-  expect words.filter(word => word.to_float() is none).join("") is "MQ" | "MC"
-  var points = words.filter_map(word => word.to_float()).chunks(2).map(it => (it[0], it[1]))
-  while points.size > 1 {
-    points = List.filled_by(points.size - 1, at => {
-      ((x, y), (next_x, next_y)) = (points[at], points[at + 1])
-      (x + (next_x - x) * share, y + (next_y - y) * share)
-    })
-  }
-
-  points[0]
+pub fn open_copied_link(tab: BrowserTab) -> BrowserTab {
+  link = copied_lines(tab).last() else ""
+  open_tab("/?{link.cut('?').1 else ""}", browser: "friend")
 }

@@ -1,24 +1,13 @@
 // Showing the owner a dog that has an order.
 import test_tabs { BrowserTab, css, open_tab }
 import ./customers
-import ./groomer { order_button, standing }
+import ./groomer { medals, order_button, rosettes, standing }
 import ./order { filling_cuts }
 import ./plain_story { count_linking_words }
-import ./shelf { rosettes }
 
 with test_tabs
 
-// The orders that have a medal beside them, for the dog that's being clipped.
-pub fn medals(tab: BrowserTab) -> List<Int> {
-  won = [1, 2, 3].filter(number => {
-    tab.attribute(css("[data-order='{number}'] .medal"), "aria-label") == "Medal won"
-  })
-
-  expect tab.count(css(".order .awarded")) == won.size and tab.count(css(".order .medal")) == 3
-  won
-}
-
-pub fn reply(tab: BrowserTab) -> Text { tab.texts(css(".reply .words")).join("") }
+fn reply(tab: BrowserTab) -> Text { tab.texts(css(".reply .words")).join("") }
 
 test "each order wins its own medal and no other, with its own remark" {
   set_time_limit(120s)

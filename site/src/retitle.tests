@@ -1,13 +1,12 @@
 import test_tabs { BrowserTab, css, open_tab }
+import ./groomer { copied_lines, open_copied_link, rosettes, shown_title }
 import ./plain_story { count_linking_words }
-import ./shelf { rosettes }
-import ./titled_link { copied_lines, open_copied_link, shown_title }
 
 with test_tabs
 
 const haunting = "/?story=goose&cuts=1-3-4-7-9-10-12&finished=yes"
 
-pub fn retitle(tab: BrowserTab, typed: Str) {
+fn retitle(tab: BrowserTab, typed: Str) {
   tab.click("Retitle")
   tab.type("New title", typed)
   tab.click("Save")

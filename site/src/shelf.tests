@@ -1,11 +1,7 @@
 import test_tabs { BrowserTab, css, open_tab }
-import ./groomer { clip }
+import ./groomer { clip, rosettes }
 
 with test_tabs
-
-pub fn rosettes(tab: BrowserTab) -> List<Text> {
-  tab.texts(css(".shelf .won")).map(it => it.replace("(Won)", "").trim())
-}
 
 fn finish_with(tab: BrowserTab, cuts: [Int]) {
   clip(tab, cuts)

@@ -1,5 +1,6 @@
 import test_tabs { open_tab }
-import ./groomer { arrow, clip, has_arrows, numbers_in_the_way, tuft }
+import ./arrow_paths { arrow, has_arrows, numbers_in_the_way }
+import ./groomer { clip, tuft }
 
 with test_tabs
 

@@ -1,25 +1,11 @@
 // A reader's title in the address, and how long it lasts.
-import test_tabs { BrowserTab, css, open_tab }
-import ./groomer { clip }
-import ./medals { medals }
+import test_tabs { css, open_tab }
+import ./groomer { clip, copied_lines, medals, open_copied_link, rosettes, shown_title }
 import ./plain_story { count_linking_words }
-import ./shelf { rosettes }
 
 with test_tabs
 
 const racket = "/?story=ferry&order=3&cuts=1-4-5-6-10&finished=yes"
-
-pub fn shown_title(tab: BrowserTab) -> Text { tab.texts(css("#tale-title")).join("") }
-
-pub fn copied_lines(tab: BrowserTab) -> List<Text> {
-  tab.click("Copy tale and link")
-  (tab.copied() else panic("nothing was copied")).lines().map(line => "{line}")
-}
-
-pub fn open_copied_link(tab: BrowserTab) -> BrowserTab {
-  link = copied_lines(tab).last() else ""
-  open_tab("/?{link.cut('?').1 else ""}", browser: "friend")
-}
 
 test "a link's title wins nothing, and goes with Keep clipping" {
   tab = open_tab("{racket}&title=Edam+and+Eve")

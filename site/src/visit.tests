@@ -1,15 +1,16 @@
 // Whole visits, with pointing, tapping, keys and buttons in any order. The page is then
 // compared with a plain account of what it should show.
 import test_tabs { BrowserTab, css, open_tab, role, wait }
+import ./arrow_paths { has_arrows }
 import ./customers
 import ./groomer {
-  effects, glance, has_arrows, line, marked, numbers_in, order_button, shown_hint, standing, tuft,
+  effects, glance, line, marked, numbers_in, order_button, shown_hint, shown_title, standing, touch,
+  tuft,
 }
 import ./order { Third }
 import ./plain_order { PlainOrder, plain_orders }
 import ./plain_story { PlainStory, count_linking_words, count_word }
-import ./preview { expect_preview, expect_report }
-import ./titled_link { shown_title }
+import ./tray_checks { expect_preview, expect_report }
 
 with test_tabs
 
@@ -79,9 +80,6 @@ fn Visit.press(edit self, number: Int) {
 fn Visit.rest(edit self) {
   self = Visit { dogs: @dogs, pasts: @pasts, orders: @orders, guest: @guest, hinted: @hinted }
 }
-
-// This moves neither the pointer nor the focus, which would close the scissors by themselves.
-fn touch(tab: BrowserTab, target: Str) { tab.fire_event(target, "click") }
 
 fn Visit.take_step(edit self, tab: BrowserTab, step: Step) {
   match step {
