@@ -266,7 +266,7 @@ The code and its tests are in site/src, the styles are in site/styles, and the s
 To add a customer, write a file like customers/goose.stet and list her in customers.stet. She needs
 five slants of her own in slant.stet, colors in styles/scene.css, her openings and a way to win
 each rosette in customers.tests, and her orders and a way to fill each in plain_order.tests and
-order.tests.
+appointments.tests.
 
 The page uses Stet's look, icons, tabs, toasts and shortcuts. It leaves these parts that might have
 fit. extra/undo isn't needed, since the history is just the list of cuts, which survives a reload, and

@@ -1,5 +1,5 @@
+import ./appointments { Guest, OrderPlace, TuftNumber, clipped, filling_cuts, plain_copy }
 import ./customers
-import ./order { Third, TuftNumber, clipped, filling_cuts, plain_copy }
 import ./plain_order { plain_orders }
 
 fn hint_for(guest: Int, place: Int, trim: Trim) -> Hint {
@@ -37,8 +37,8 @@ test "from an unclipped dog, the hints are the lowest cuts that fill the order" 
 }
 
 test "following the hints fills the order after any cuts" (
-  guest: Third,
-  place: Third,
+  guest: Guest,
+  place: OrderPlace,
   cuts: List<TuftNumber>,
 ) {
   set_time_limit(120s)
@@ -51,8 +51,8 @@ type Strays = List<TuftNumber> where it.size <= 3
 
 // All but a few cuts of a way to fill the order are made, from either end, and then some others.
 test "a hint is what trying every cut would give" (
-  guest: Third,
-  place: Third,
+  guest: Guest,
+  place: OrderPlace,
   left_out: Few,
   is_reversed: Bool,
   strays: Strays,

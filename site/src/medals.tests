@@ -1,8 +1,8 @@
 // Showing the owner a dog that has an order.
 import test_tabs { BrowserTab, css, open_tab }
+import ./appointments { address_of, filling_cuts }
 import ./customers
 import ./groomer { medals, order_button, rosettes, standing }
-import ./order { filling_cuts }
 import ./plain_story { count_linking_words }
 
 with test_tabs
@@ -13,8 +13,7 @@ test "each order wins its own medal and no other, with its own remark" {
   set_time_limit(120s)
   (guest, place) = (each(0..3), each(0..3))
   customer = customers.all()[guest]
-  cuts = filling_cuts[guest][place].map(it => "{it}").join("-")
-  tab = open_tab("/?story={customer.id}&order={place + 1}&cuts={cuts}")
+  tab = open_tab(address_of(guest, place + 1, filling_cuts[guest][place]))
   expect medals(tab) == []
   tab.click("Show the owner")
   expect reply(tab) == "“{customer.orders[place].praise}”"

@@ -1,5 +1,6 @@
-// A slow, plain account of the orders, written from the ticket. Like plain_story.tests, it calls
-// none of the page's rules, and tufts go by the numbers that they wear.
+// A slow, plain account of the orders: their terms, and README.md's rules for medals and hints.
+// Like plain_story.tests, it calls none of the page's rules, and tufts go by the numbers that they
+// wear.
 import ./plain_story { PlainStory }
 
 pub data PlainOrder { ending: Text, blamed: Int, cause: Int, haircut: Text, snips: Int }

@@ -1,8 +1,8 @@
 // What an owner says of the coat has to be true of every haircut that fills her order.
 import unicode
+import ./appointments { clipped }
 import ./customers
 import ./haircut { haircut_of }
-import ./order { clipped }
 import ./plain_order { PlainOrder, plain_orders }
 import ./plain_story { PlainStory }
 import ./verdict { Verdict }

@@ -1,6 +1,7 @@
 // The brief's three rules, read back from the page after any cuts to any story, with any order
 // or none.
-import test_tabs { BrowserTab, css, open_tab }
+import test_tabs { css, open_tab }
+import ./appointments { Guest, TuftNumber, address_of }
 import ./customers
 import ./groomer { clip, marked, numbers_in, standing, tuft }
 import ./plain_story { count_linking_words }
@@ -8,14 +9,8 @@ import ./story { Story }
 
 with test_tabs
 
-type Guest = Int where 0 <= it < 3
+// No order has the number 0, which stands for taking none.
 type OrderNumber = Int where 0 <= it <= 3
-type TuftNumber = Int where 1 <= it <= 20
-
-fn open_with_cuts(guest: Guest, order: OrderNumber, cuts: [TuftNumber]) -> BrowserTab {
-  story = customers.all()[guest].id
-  open_tab("/?story={story}&order={order}&cuts={cuts.map(it => "{it}").join("-")}")
-}
 
 // Whether a line's first words are justified by the lines above it.
 fn is_explained(story: Story, number: Int, above: [Int], words: Str) -> Bool {
@@ -37,7 +32,7 @@ test "every line is an opening or names a cause above it, and nothing else says 
 ) {
   set_time_limit(120s)
   story = customers.all()[guest].story
-  tab = open_with_cuts(guest, order, cuts)
+  tab = open_tab(address_of(guest, order, cuts))
   numbers = numbers_in(tab, ".ramble .puff")
   for place, words in tab.texts(css(".ramble .words")) {
     expect is_explained(story, numbers[place], numbers[..place], words)
@@ -58,7 +53,7 @@ test "what falls is exactly what was marked" (
   pick: u8,
 ) {
   set_time_limit(120s)
-  tab = open_with_cuts(guest, order, cuts)
+  tab = open_tab(address_of(guest, order, cuts))
   before = standing(tab)
   if before.is_empty() { return }
   number = before[Int(pick) % before.size]

@@ -1,20 +1,18 @@
 // Whole visits, with pointing, tapping, keys and buttons in any order. The page is then
 // compared with a plain account of what it should show.
 import test_tabs { BrowserTab, css, open_tab, role, wait }
+import ./appointments { Guest, OrderPlace }
 import ./arrow_paths { has_arrows }
 import ./customers
 import ./groomer {
   effects, glance, line, marked, numbers_in, order_button, shown_hint, shown_title, standing, touch,
   tuft,
 }
-import ./order { Third }
 import ./plain_order { PlainOrder, plain_orders }
 import ./plain_story { PlainStory, count_linking_words, count_word }
 import ./tray_checks { expect_preview, expect_report }
 
 with test_tabs
-
-type Guest = Int where 0 <= it < 3
 
 // What a reader types, and the title that it gives the tale if it isn't refused.
 table Typing | typed: Str                                  | title: Str?      | is_refused: Bool {
@@ -37,7 +35,7 @@ type Step =
   | call_in(Guest)
   | finish_or_resume
   | reload
-  | toggle_order(Third)
+  | toggle_order(OrderPlace)
   | ask_for_hint
   | retitle(Typing)
 
