@@ -1,5 +1,5 @@
 import test_tabs { css, open_tab, wait }
-import ./groomer { clip, effects, glance, line, marked, numbers_in, standing, tuft }
+import ./groomer { clip, effects, glance, line, marked, numbers_in, standing, taken_order, tuft }
 
 with test_tabs
 
@@ -125,6 +125,28 @@ test "the haircut of a dog that's waiting outlasts a reload too" {
 test "an address that names no story opens the first, uncut" {
   tab = open_tab("/?story=cat&cuts=1")
   expect tab.is_visible("The Business with the Goose") and standing(tab).size == 20
+}
+
+test "an address that names no story has every dog waiting, and no cuts or order for the table" {
+  tab = open_tab("/?cuts=4&order=2&goose=1&goose-order=3&marrow=2-4")
+  expect tab.is_visible("The Business with the Goose") and standing(tab).size == 18
+  expect taken_order(tab) == 3 and tab.address() == "/?story=goose&order=3&cuts=1&marrow=2-4"
+}
+
+test "the dog on the table isn't also read as one that's waiting" {
+  tab = open_tab("/?story=ferry&cuts=4&ferry=1&ferry-order=2")
+  expect tab.texts(css("[role=tab][aria-selected=true]")) == ["Mrs. Kowalski"]
+  expect standing(tab).size == 19 and taken_order(tab) is none
+  expect tab.address() == "/?story=ferry&cuts=4"
+}
+
+test "she loses her thread with the last tufts, and a screen reader is told how many are left" {
+  tab = open_tab("/?story=goose&cuts=1-3-4-7-8")
+  expect tab.is_visible("Now, where was I? I'm sure this was leading up to something.")
+  expect tab.attribute(css(".scene > svg"), "aria-label") == "Bishop, a poodle with 1 tuft"
+  clip(tab, [6])
+  expect tab.is_visible("I was going to say something.")
+  expect tab.attribute(css(".scene > svg"), "aria-label") == "Bishop, a poodle with 0 tufts"
 }
 
 test "a tuft and its line share a dye, and a clipping keeps its own" {

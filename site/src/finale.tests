@@ -1,5 +1,5 @@
 import test_tabs { css, open_tab, role }
-import ./groomer { clip, marked, standing }
+import ./groomer { clip, copied_lines, marked, standing }
 import ./plain_story { count_linking_words }
 
 with test_tabs
@@ -71,6 +71,18 @@ test "the copied tale has a link that shows a friend the same dog, but wins her 
 
   friend = open_tab("/?{link.cut('?').1 else ""}", browser: "friend")
   expect friend.texts(css(".tale")) == [tale] and friend.count(css(".shelf .won")) == 0
+}
+
+test "a copy leaves no gap for a tale with no words, and Keep clipping hands on the focus" {
+  tab = open_tab("/?story=goose&cuts=1-3-4-7-8")
+  clip(tab, [6])
+  tab.click("Show the owner")
+  [title, "", opinion, "", link] = copied_lines(tab) else panic("it has three parts")
+  expect title == "A Minute's Silence"
+  expect opinion.starts_with("Mrs. Pargeter: “Apparently I had nothing to say.")
+  expect link.ends_with("/?story=goose&cuts=1-3-4-7-8-6&finished=yes")
+  tab.press_in("Keep clipping", "enter")
+  expect tab.is_focused("Show the owner")
 }
 
 test "a link can't finish a tale that's still long" {

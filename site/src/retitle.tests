@@ -147,3 +147,25 @@ test "Hebrew, Arabic, Korean and joined emoji are saved, and a lone mark or fill
   retitle(tab, each("\u{200f}", "\u{3164}"))
   expect shown_title(tab) == "The First Wife" and not is_asking(tab)
 }
+
+test "look-alike letters and a blank Braille cell are saved, and a ligature ends a word" {
+  tab = open_tab(haunting)
+  retitle(tab, "S\u{43e} What")
+  expect shown_title(tab) == "S\u{43e} What"
+  retitle(tab, "\u{2800}")
+  expect tab.address() == "{haunting}&title=%E2%A0%80"
+  retitle(tab, "So\u{fb01}a")
+  expect reason(tab) == "Word 1 is kept for the tale's real causes. Try a title without it."
+}
+
+test "a title with two flaws gets one reason: its length first, and then a hidden character" {
+  (typed, expected) = each(
+    ("So {"W".repeat(38)}", "That's 41 characters, and a title may have 40."),
+    ("\u{200f}{"W".repeat(40)}", "That's 41 characters, and a title may have 40."),
+    ("So\u{200f} Long", "That has a hidden control character in it. Try typing it afresh."),
+  )
+
+  tab = open_tab(haunting)
+  retitle(tab, typed)
+  expect reason(tab) == expected
+}
