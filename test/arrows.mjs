@@ -3,7 +3,8 @@
 // large a number is drawn, or what's drawn over what.
 import assert from "node:assert/strict"
 import { withTab } from "./chromium.mjs"
-import { lineNumbers, open, touchTuft, untilAimedAt, useScreen } from "./groomer.mjs"
+import { open, touchTuft, untilAimedAt, useScreen } from "./groomer.mjs"
+import { all, lineNumbers } from "./in_page.mjs"
 
 // A phone's numbers are larger for their tufts.
 const screens = [
@@ -13,8 +14,6 @@ const screens = [
 
 // This runs in the page.
 function faults() {
-  const all = selector => [...document.querySelectorAll(selector)]
-
   // A hit test finds only what takes the pointer, so for a moment all that's painted does.
   const style = new CSSStyleSheet()
   style.replaceSync(".poodle * { pointer-events: visiblePainted !important }")

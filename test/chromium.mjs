@@ -5,8 +5,11 @@ import { mkdtemp, readFile, rm } from "node:fs/promises"
 import { createServer } from "node:http"
 import { tmpdir } from "node:os"
 import { extname, join } from "node:path"
+import * as inPage from "./in_page.mjs"
 
 const types = { ".html": "text/html", ".js": "text/javascript", ".svg": "image/svg+xml" }
+
+const pageHelpers = Object.values(inPage).join("\n")
 
 async function serve(folder) {
   const server = createServer(async (request, response) => {
@@ -49,9 +52,9 @@ async function openTab(call, origin) {
     send,
     visit: address => send("Page.navigate", { url: origin + address }),
 
-    // Runs a function in the page, where it can use only its arguments.
+    // Runs a function in the page, where it can use only its arguments and the functions of in_page.mjs.
     async run(work, ...args) {
-      const expression = `(${work})(...${JSON.stringify(args)})`
+      const expression = `(() => { ${pageHelpers}; return (${work})(...${JSON.stringify(args)}) })()`
       const { result, exceptionDetails } =
         await send("Runtime.evaluate", { expression, awaitPromise: true, returnByValue: true })
       if (exceptionDetails) throw new Error(result.description)

@@ -3,13 +3,12 @@
 // were one color or an arrow had no ink.
 import assert from "node:assert/strict"
 import { withTab } from "./chromium.mjs"
-import { holdStill, open, touchTuft, untilAimedAt, useScreen } from "./groomer.mjs"
+import { open, photograph, touchTuft, untilAimedAt, useScreen } from "./groomer.mjs"
+import { all, holdStill, pointsAlong, readPixels } from "./in_page.mjs"
 
 // This runs in the page.
 async function measure(png) {
-  const picture = await createImageBitmap(new Blob([Uint8Array.from(atob(png), it => it.charCodeAt(0))]))
-  const pen = new OffscreenCanvas(picture.width, picture.height).getContext("2d", { willReadFrequently: true })
-  pen.drawImage(picture, 0, 0)
+  const pen = await readPixels(png)
   const colorAt = (x, y) => [...pen.getImageData(x, y, 1, 1).data.slice(0, 3)]
 
   // The commonest color, where nothing else lies over the element.
@@ -26,12 +25,7 @@ async function measure(png) {
     return [...counts].sort((a, b) => b[1] - a[1])[0][0].split(",").map(Number)
   }
 
-  const along = path => Array.from({ length: 60 }, (_, step) => {
-    const point = path.getPointAtLength(path.getTotalLength() * step / 60).matrixTransform(path.getScreenCTM())
-    return colorAt(point.x, point.y)
-  })
-
-  const all = selector => [...document.querySelectorAll(selector)]
+  const along = path => pointsAlong(path, 60).map(({ x, y }) => colorAt(x, y))
   return {
     tufts: all(".tuft").map(it => ({
       dye: [...it.classList].find(name => name.startsWith("dye-")),
@@ -47,7 +41,7 @@ async function measure(png) {
 
 async function look(tab) {
   await tab.run(holdStill)
-  return tab.run(measure, (await tab.send("Page.captureScreenshot", { optimizeForSpeed: true })).data)
+  return tab.run(measure, await photograph(tab))
 }
 
 const hues = {

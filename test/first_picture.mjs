@@ -3,13 +3,14 @@
 // scripts let the page settle before they look, and this one stops the clock.
 import assert from "node:assert/strict"
 import { withTab } from "./chromium.mjs"
-import { holdStill, open, touchTuft, until, untilAimedAt, useScreen } from "./groomer.mjs"
+import { open, photograph, touchTuft, until, untilAimedAt, useScreen } from "./groomer.mjs"
+import { all, has, holdStill, readPixels } from "./in_page.mjs"
 
 // These run in the page.
 
 // The arrows may fade, and aren't marks. Nor should a tremble's angle count as a change of color.
 function leaveOnlyFades() {
-  for (const thread of document.querySelectorAll(".thread")) thread.style.visibility = "hidden"
+  for (const thread of all(".thread")) thread.style.visibility = "hidden"
   for (const animation of document.getAnimations()) {
     if (animation.effect.getComputedTiming().endTime === Infinity) animation.cancel()
   }
@@ -17,9 +18,7 @@ function leaveOnlyFades() {
 
 // The average color of each standing tuft, its number and its line.
 async function measure(png) {
-  const picture = await createImageBitmap(new Blob([Uint8Array.from(atob(png), it => it.charCodeAt(0))]))
-  const pen = new OffscreenCanvas(picture.width, picture.height).getContext("2d", { willReadFrequently: true })
-  pen.drawImage(picture, 0, 0)
+  const pen = await readPixels(png)
   const colorOf = (element, inset) => {
     const box = element.getBoundingClientRect(), margin = box.height * inset, sums = [0, 0, 0, 0]
     const { data } = pen.getImageData(box.x + margin, box.y + margin, box.width - 2 * margin, box.height - 2 * margin)
@@ -27,7 +26,6 @@ async function measure(png) {
     return sums.slice(0, 3).map(sum => sum * 4 / data.length)
   }
 
-  const all = selector => [...document.querySelectorAll(selector)]
   return Object.fromEntries([
     ...all(".tuft-label").map(it => [`number ${it.textContent}`, colorOf(it.querySelector("circle"), 0.16)]),
     ...all(".tuft:not(.fallen)").map(it => [`tuft ${it.dataset.tuft}`, colorOf(it, 0)]),
@@ -41,7 +39,7 @@ const screen = { width: 1280, height: 1800 } // This is tall enough for the whol
 
 async function look(tab) {
   await tab.run(leaveOnlyFades)
-  return tab.run(measure, (await tab.send("Page.captureScreenshot", { optimizeForSpeed: true })).data)
+  return tab.run(measure, await photograph(tab))
 }
 
 async function aimAt(tab, number) {
@@ -51,7 +49,7 @@ async function aimAt(tab, number) {
 
 async function closeBy(tab, method, params) {
   await tab.send(method, params)
-  await until(() => tab.run(() => document.querySelector(".quoted") === null), "the scissors to close")
+  await until(() => tab.run(() => !has(".quoted")), "the scissors to close")
 }
 
 // The first picture after a change has to have the colors that the page then settles to.

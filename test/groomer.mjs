@@ -1,6 +1,7 @@
-// What the scripts do to the page, and read from it. Tufts go by the numbers that they wear.
+// What the scripts do to the page. Tufts go by the numbers that they wear.
 import assert from "node:assert/strict"
 import { setTimeout as sleep } from "node:timers/promises"
+import { has, holdStill, middleOfNumber, textOf } from "./in_page.mjs"
 
 // These are among the longest that each story has, as an address and the tuft to aim at there.
 export const longPreviews = [
@@ -10,42 +11,6 @@ export const longPreviews = [
   ["/?story=marrow&cuts=4-6-8-9-16-17", 10],
   ["/?story=ferry&cuts=1-3-8-11-12-14-15-19-20", 7],
 ]
-
-// These run in the page.
-
-export function lineNumbers() {
-  return [...document.querySelectorAll("[data-line]")].map(line => Number(line.dataset.line))
-}
-
-export function middleOf(selector) {
-  const box = document.querySelector(selector).getBoundingClientRect()
-  return { x: box.x + box.width / 2, y: box.y + box.height / 2 }
-}
-
-export function middleOfNumber(number) {
-  const label = [...document.querySelectorAll(".tuft-number")].find(it => it.textContent == number)
-  const box = label.getBoundingClientRect()
-  return { x: box.x + box.width / 2, y: box.y + box.height / 2 }
-}
-
-// Scrolls the page and the sheet as far as they'll go toward putting a line in the middle of the window.
-export function scrollToLine(number) {
-  const line = document.querySelector(`[data-line="${number}"]`)
-  line.scrollIntoView({ block: "center" })
-  const box = line.getBoundingClientRect()
-  return { x: box.x + box.width / 2, y: box.y + box.height / 2 }
-}
-
-// Takes each transition to its end, and stops what would tremble for ever.
-export async function holdStill() {
-  await new Promise(done => requestAnimationFrame(() => requestAnimationFrame(done)))
-  for (const animation of document.getAnimations()) {
-    if (animation.effect.getComputedTiming().endTime === Infinity) animation.cancel()
-    else animation.finish()
-  }
-}
-
-// These run here.
 
 export async function useScreen(tab, screen) {
   const { width, height, scheme, isTouch = false, font = 16 } = screen
@@ -66,7 +31,7 @@ export async function open(tab, address) {
   await tab.send("Input.dispatchMouseEvent", { type: "mouseMoved", x: 1, y: 1 })
   await tab.run(() => document.body.replaceChildren())
   await tab.visit(address)
-  await until(() => tab.run(() => document.querySelector(".sheet") !== null).catch(() => false), "the page")
+  await until(() => tab.run(has, ".sheet").catch(() => false), "the page")
   await tab.run(holdStill)
 }
 
@@ -88,6 +53,10 @@ export async function touchPoint(tab, screen, point, isCut) {
 }
 
 export function untilAimedAt(tab, number) {
-  const quoted = () => document.querySelector(".quoted .puff")?.textContent
-  return until(async () => await tab.run(quoted) == number, `the preview of ${number}`)
+  return until(async () => await tab.run(textOf, ".quoted .puff") == number, `the preview of ${number}`)
+}
+
+// A screenshot, for readPixels to decode in the page.
+export async function photograph(tab) {
+  return (await tab.send("Page.captureScreenshot", { optimizeForSpeed: true })).data
 }

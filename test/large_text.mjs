@@ -2,18 +2,17 @@
 // A reader whose browser has very large text reads the story and finishes it, by the wheel and clicks alone.
 import assert from "node:assert/strict"
 import { withTab } from "./chromium.mjs"
-import { holdStill, lineNumbers, middleOf, open, touchPoint, until, useScreen } from "./groomer.mjs"
+import { open, touchPoint, until, useScreen } from "./groomer.mjs"
+import { all, has, holdStill, lineNumbers, middleOf, scrollToEnd, textOf } from "./in_page.mjs"
 import { expectAllSeen, glance, pictureHeight, scrollsSideways } from "./sight.mjs"
 
 // These run in the page.
 
 function distanceScrolled() {
-  return [...document.querySelectorAll("*")].reduce((sum, it) => sum + it.scrollTop, 0)
+  return all("*").reduce((sum, it) => sum + it.scrollTop, 0)
 }
 
 // These run here.
-
-const textOf = (tab, selector) => tab.run(it => document.querySelector(it)?.textContent, selector)
 
 // Turns the wheel over the sheet until nothing more will move.
 async function readToTheEnd(tab, screen, where) {
@@ -39,9 +38,9 @@ async function checkOrder(tab) {
   assert.deepEqual(await tab.run(lineNumbers), [3, 8, 13, 16, 17, 18, 19, 20])
   await readToTheEnd(tab, screen, "a filled order")
   await click(tab, screen, "#finish")
-  await until(async () => await textOf(tab, "#tale-title") === "Nothing to Declare", "the tale")
-  assert.equal((await textOf(tab, ".shelf .won")).trim(), "a racket")
-  assert(await tab.run(() => document.querySelector(".reply .awarded") !== null), "it won no medal")
+  await until(async () => await tab.run(textOf, "#tale-title") === "Nothing to Declare", "the tale")
+  assert.equal((await tab.run(textOf, ".shelf .won")).trim(), "a racket")
+  assert(await tab.run(has, ".reply .awarded"), "it won no medal")
   await tab.run(holdStill)
   await readToTheEnd(tab, screen, "the tale that it makes")
 }
@@ -57,13 +56,13 @@ async function checkLowWindow(tab) {
   assert(await tab.run(pictureHeight) >= 200, "the picture is too small")
   await readToTheEnd(tab, screen, "a finished tale")
   await click(tab, screen, ".finish")
-  await until(async () => /Copied|wouldn't copy/.test(await textOf(tab, ".toasts")), "an answer to Copy tale and link")
+  await until(async () => /Copied|wouldn't copy/.test(await tab.run(textOf, ".toasts")), "an answer to Copy tale and link")
 }
 
 async function checkPhone(tab) {
   await useScreen(tab, { width: 390, height: 844, font: 24, scheme: "light", isTouch: true })
   await open(tab, "/?story=goose&cuts=1-3-4-7-9-10-12&finished=yes")
-  await tab.run(() => scrollTo(0, document.documentElement.scrollHeight))
+  await tab.run(scrollToEnd)
   const whole = (await tab.run(glance)).buttons.filter(it => it.isWhole).map(it => it.name)
   assert.deepEqual(whole.slice(-3), ["Keep clipping", "Start over", "Copy tale and link"])
   assert(!await tab.run(scrollsSideways), "the page scrolls sideways")

@@ -3,7 +3,8 @@
 // Page tests have no scroll bars, which take room from the words.
 import assert from "node:assert/strict"
 import { withTab } from "./chromium.mjs"
-import { longPreviews, middleOfNumber, open, touchTuft, untilAimedAt, useScreen } from "./groomer.mjs"
+import { longPreviews, open, touchTuft, untilAimedAt, useScreen } from "./groomer.mjs"
+import { all, hiddenAmong, middleOfNumber } from "./in_page.mjs"
 
 // Each layout at its narrowest, and the tightest again for a reader who has set a larger font.
 const screens = [
@@ -16,17 +17,10 @@ const screens = [
 
 // This runs in the page.
 function hiddenParts() {
-  const isWhole = part => {
-    const box = part.getBoundingClientRect(), x = box.x + box.width / 2
-    return [box.top + 2, box.bottom - 2].every(y => part.contains(document.elementFromPoint(x, y)))
-  }
-
-  // Nor may the tray make room by covering a tuft that's marked.
-  const all = selector => [...document.querySelectorAll(selector)]
+  // The tray may not make room by covering a tuft that's marked.
   const trayTop = document.querySelector(".tray").getBoundingClientRect().top
   const covered = all(".doomed .tuft-mark").filter(it => it.getBoundingClientRect().bottom > trayTop)
-  return [...all(".quoted, .causes, .effects li").filter(it => !isWhole(it)), ...covered.map(it => it.parentNode)]
-    .map(it => it.textContent)
+  return [...hiddenAmong(all(".quoted, .causes, .effects li")), ...covered.map(it => it.parentNode.textContent)]
 }
 
 async function checkPreview(tab, screen, address, number) {

@@ -3,16 +3,15 @@
 import assert from "node:assert/strict"
 import { setTimeout as sleep } from "node:timers/promises"
 import { withTab } from "./chromium.mjs"
-import {
-  lineNumbers, middleOf, middleOfNumber, open, scrollToLine, touchPoint, until, untilAimedAt, useScreen,
-} from "./groomer.mjs"
+import { open, touchPoint, until, untilAimedAt, useScreen } from "./groomer.mjs"
+import { bringIntoView, lineNumbers, middleOf, middleOfNumber } from "./in_page.mjs"
 import { previewInView } from "./sight.mjs"
 
 async function checkShortPhone(tab, width, height) {
   const screen = { width, height, scheme: "light", isTouch: true }
   await useScreen(tab, screen)
   await open(tab, "/?story=goose&cuts=1-3-4-7-9-10-12")
-  await touchPoint(tab, screen, await tab.run(scrollToLine, 8), false)
+  await touchPoint(tab, screen, await tab.run(bringIntoView, `[data-line="8"]`, "center"), false)
   await untilAimedAt(tab, 8)
   assert.deepEqual(await tab.run(previewInView), {
     marks: [8, 17, 18, 19, 20],
@@ -30,9 +29,9 @@ async function checkShortPhone(tab, width, height) {
 async function checkWideWindow(tab, width, height) {
   const screen = { width, height, scheme: "light" }
   await useScreen(tab, screen)
-  for (const placeOf of [middleOfNumber, scrollToLine]) {
+  for (const placeOf of [() => middleOfNumber(4), () => bringIntoView(`[data-line="4"]`, "center")]) {
     await open(tab, "/?story=goose&cuts=1-3")
-    const point = await tab.run(placeOf, 4), dog = await tab.run(middleOfNumber, 4)
+    const point = await tab.run(placeOf), dog = await tab.run(middleOfNumber, 4)
     await touchPoint(tab, screen, point, false)
     await untilAimedAt(tab, 4)
     assert.deepEqual(await tab.run(previewInView), {

@@ -3,9 +3,8 @@
 // still, whether a tuft or a line was aimed at, and wherever the page was scrolled to.
 import assert from "node:assert/strict"
 import { withTab } from "./chromium.mjs"
-import {
-  lineNumbers, longPreviews, middleOfNumber, open, scrollToLine, touchPoint, until, untilAimedAt, useScreen,
-} from "./groomer.mjs"
+import { longPreviews, open, touchPoint, until, untilAimedAt, useScreen } from "./groomer.mjs"
+import { bringIntoView, has, lineNumbers, middleOfNumber, scrollToEnd } from "./in_page.mjs"
 import { previewInView } from "./sight.mjs"
 
 // The limits, and each side of a size at which the layout changes.
@@ -30,9 +29,6 @@ function drawAddress() {
   return `/?story=${drawFrom(["goose", "marrow", "ferry"])}&cuts=${cuts.join("-")}`
 }
 
-// This runs in the page.
-function scrollToEnd() { scrollTo(0, document.documentElement.scrollHeight) }
-
 async function checkAim(tab, screen, point, number, where) {
   const dog = await tab.run(middleOfNumber, number)
   await touchPoint(tab, screen, point, false)
@@ -41,7 +37,7 @@ async function checkAim(tab, screen, point, number, where) {
   assert(marks.includes(number) && hidden.length === 0, `can't see ${hidden.join(", ")} from ${where}`)
   assert.deepEqual(await tab.run(middleOfNumber, number), dog, `the dog moved from ${where}`)
   await touchPoint(tab, screen, { x: 40, y: dog.y }, false) // That's well to the left of him.
-  await until(() => tab.run(() => document.querySelector(".quoted") === null), `the scissors to close from ${where}`)
+  await until(() => tab.run(() => !has(".quoted")), `the scissors to close from ${where}`)
 }
 
 // Her request for an order is the most that she says while he's clipped, and it pushes him down.
@@ -51,7 +47,7 @@ async function checkPreview(tab, screen, address, chosen) {
   const number = chosen ?? drawFrom(await tab.run(lineNumbers))
   const where = `${number} of ${ordered} at ${screen.width} by ${screen.height}`
   await checkAim(tab, screen, await tab.run(middleOfNumber, number), number, `tuft ${where}`)
-  await checkAim(tab, screen, await tab.run(scrollToLine, number), number, `line ${where}`)
+  await checkAim(tab, screen, await tab.run(bringIntoView, `[data-line="${number}"]`, "center"), number, `line ${where}`)
   await tab.run(scrollToEnd)
   await checkAim(tab, screen, await tab.run(middleOfNumber, number), number, `the page's end and tuft ${where}`)
 }

@@ -3,7 +3,8 @@
 import assert from "node:assert/strict"
 import { setTimeout as sleep } from "node:timers/promises"
 import { withTab } from "./chromium.mjs"
-import { lineNumbers, open, touchTuft, until, untilAimedAt, useScreen } from "./groomer.mjs"
+import { open, touchTuft, until, untilAimedAt, useScreen } from "./groomer.mjs"
+import { address, has, lineNumbers, textOf } from "./in_page.mjs"
 
 const screen = { width: 1280, height: 800, scheme: "light" }
 
@@ -23,12 +24,12 @@ async function checkBack(tab) {
   }))
 
   await until(() => tab.run(() => location.search.includes("cuts=1")), "the address to follow the haircut")
-  await open(tab, await tab.run(() => location.pathname + location.search))
+  await open(tab, await tab.run(address))
   assert.equal((await tab.run(lineNumbers)).length, 18)
 }
 
 async function checkRefusedCopy(tab) {
-  const address = "/?story=goose&cuts=2-3-4-6&finished=yes"
+  const finished = "/?story=goose&cuts=2-3-4-6&finished=yes"
   await open(tab, "/?story=goose&cuts=2-3-4-6")
   await tab.run(() => {
     const refuse = () => Promise.reject(new DOMException("Write permission denied.", "NotAllowedError"))
@@ -37,12 +38,12 @@ async function checkRefusedCopy(tab) {
     document.querySelector("#finish").click()
   })
 
-  await until(() => tab.run(() => document.querySelector(".finale") !== null), "the finished tale")
+  await until(() => tab.run(has, ".finale"), "the finished tale")
   await tab.run(() => document.querySelector(".finish").click())
-  const notice = () => tab.run(() => document.querySelector(".toasts")?.textContent ?? "")
+  const notice = () => tab.run(textOf, ".toasts")
   await until(notice, "a notice")
   assert.match(await notice(), /This browser wouldn't copy it\. The page's address leads to this dog\./)
-  assert.equal(await tab.run(() => location.pathname + location.search), address)
+  assert.equal(await tab.run(address), finished)
 }
 
 await withTab(async tab => {

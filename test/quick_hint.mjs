@@ -3,6 +3,7 @@
 import assert from "node:assert/strict"
 import { withTab } from "./chromium.mjs"
 import { open, useScreen } from "./groomer.mjs"
+import { textOf } from "./in_page.mjs"
 
 // For each order, the six cuts or fewer that make a hint search furthest, and how many to undo.
 const hardest = [
@@ -19,7 +20,7 @@ const hardest = [
 
 // This runs in the page.
 async function askForHint() {
-  const answer = () => document.querySelector(".hint p").textContent
+  const answer = () => textOf(".hint p")
   const storyTop = () => document.querySelector(".ramble").getBoundingClientRect().top
   const top = storyTop(), start = performance.now()
   document.querySelector(".hint button").click()

@@ -4,7 +4,8 @@
 import assert from "node:assert/strict"
 import { setTimeout as sleep } from "node:timers/promises"
 import { withTab } from "./chromium.mjs"
-import { holdStill, lineNumbers, open, touchTuft, until, untilAimedAt, useScreen } from "./groomer.mjs"
+import { open, photograph, touchTuft, until, untilAimedAt, useScreen } from "./groomer.mjs"
+import { all, bringIntoView, holdStill, isWhole, lineNumbers, pointsAlong, readPixels } from "./in_page.mjs"
 
 // Each cut is an address and the tuft to clip there. The second takes all that's left of the coat.
 const screens = [
@@ -21,36 +22,23 @@ const screens = [
 // The share of each part that's red in the screenshot. A line that's scrolled away or covered is
 // left out.
 async function measureRed(png) {
-  const picture = await createImageBitmap(new Blob([Uint8Array.from(atob(png), it => it.charCodeAt(0))]))
-  const pen = new OffscreenCanvas(picture.width, picture.height).getContext("2d")
-  pen.drawImage(picture, 0, 0)
-  const { data } = pen.getImageData(0, 0, picture.width, picture.height)
-  const isRed = ([x, y]) => {
-    const at = (Math.floor(y) * picture.width + Math.floor(x)) * 4
+  const pen = await readPixels(png)
+  const { data, width } = pen.getImageData(0, 0, pen.canvas.width, pen.canvas.height)
+  const isRed = ({ x, y }) => {
+    const at = (Math.floor(y) * width + Math.floor(x)) * 4
     return data[at] - data[at + 1] > 100 && data[at] - data[at + 2] > 95
   }
 
   const share = points => points.filter(isRed).length / points.length
-  const along = path => Array.from({ length: 40 }, (_, step) => {
-    const point = path.getPointAtLength(path.getTotalLength() * step / 40).matrixTransform(path.getScreenCTM())
-    return [point.x, point.y]
-  })
-
   const over = element => {
     const box = element.getBoundingClientRect(), points = []
-    for (let y = box.top; y < box.bottom; y += 2) for (let x = box.left; x < box.right; x += 2) points.push([x, y])
+    for (let y = box.top; y < box.bottom; y += 2) for (let x = box.left; x < box.right; x += 2) points.push({ x, y })
     return points
   }
 
-  const isInView = line => {
-    const box = line.getBoundingClientRect(), x = box.x + box.width / 2
-    return [box.top + 2, box.bottom - 2].every(y => line.contains(document.elementFromPoint(x, y)))
-  }
-
-  const all = selector => [...document.querySelectorAll(selector)]
-  const lines = all("[data-line]").filter(isInView)
+  const lines = all("[data-line]").filter(it => isWhole(it))
   return {
-    outlines: all(".tuft:not(.fallen)").map(it => [it.dataset.tuft, share(along(it.querySelector(".wool")))]),
+    outlines: all(".tuft:not(.fallen)").map(it => [it.dataset.tuft, share(pointsAlong(it.querySelector(".wool"), 40))]),
     discs: all(".tuft-label").map(it => [it.textContent, share(over(it.querySelector("circle")))]),
     puffs: lines.map(it => [it.dataset.line, share(over(it.querySelector(".puff")))]),
     words: lines.map(it => [it.dataset.line, share(over(it.querySelector(".words")))]),
@@ -64,8 +52,7 @@ const enough = { outlines: 0.6, discs: 0.15, puffs: 0.25, words: 0.005 }
 
 async function look(tab) {
   await tab.run(holdStill)
-  const { data } = await tab.send("Page.captureScreenshot", { optimizeForSpeed: true })
-  return tab.run(measureRed, data)
+  return tab.run(measureRed, await photograph(tab))
 }
 
 // The dog is looked at as it first shows, and then the story is scrolled through.
@@ -73,7 +60,7 @@ async function redParts(tab) {
   const seen = await look(tab)
   for (const number of await tab.run(lineNumbers)) {
     if (seen.puffs.some(([line]) => line == number)) continue
-    await tab.run(it => document.querySelector(`[data-line="${it}"]`).scrollIntoView({ block: "start" }), number)
+    await tab.run(bringIntoView, `[data-line="${number}"]`, "start")
     const { puffs, words } = await look(tab)
     assert(puffs.some(([line]) => line == number), `line ${number} can't be brought into view`)
     seen.puffs.push(...puffs)

@@ -1,19 +1,12 @@
 // What a reader can see and reach as the page is scrolled.
 import assert from "node:assert/strict"
+import { all, hiddenAmong, isWhole } from "./in_page.mjs"
 
 // These run in the page.
 
 // Each line of the story or the tale, and each button, with whether it's now whole on the screen with
 // nothing over it.
 export function glance() {
-  const all = selector => [...document.querySelectorAll(selector)]
-  const isWhole = (owner, box) => {
-    if (box.bottom < 0 || box.top > innerHeight) return false
-    const x = box.x + box.width / 2, y = box.y + box.height / 2
-    const edges = [[x, box.top + 1], [x, box.bottom - 1], [box.left + 1, y], [box.right - 1, y]]
-    return edges.every(edge => owner.contains(document.elementFromPoint(...edge)))
-  }
-
   const linesOf = passage => {
     const text = new Range(), lines = []
     text.selectNodeContents(passage)
@@ -29,25 +22,18 @@ export function glance() {
   return {
     lines: all(".ramble .words, .tale").flatMap(linesOf),
     others: all(".reply .words, #tale-title").flatMap(linesOf),
-    buttons: buttons.map(it => ({ name: it.textContent, isWhole: isWhole(it, it.getBoundingClientRect()) })),
+    buttons: buttons.map(it => ({ name: it.textContent, isWhole: isWhole(it) })),
   }
 }
 
 // The preview's marks and words, and those of them that are off the screen or under something else.
 export function previewInView() {
-  const all = selector => [...document.querySelectorAll(selector)].filter(it => it.checkVisibility())
-  const isWhole = part => {
-    const box = part.getBoundingClientRect(), owner = part.closest(".scene > svg") ?? part
-    const x = box.x + box.width / 2, y = box.y + box.height / 2
-    const edges = [[x, box.top + 1], [x, box.bottom - 1], [box.left + 1, y], [box.right - 1, y]]
-    return edges.every(edge => owner.contains(document.elementFromPoint(...edge)))
-  }
-
-  const marks = all(".cut-line"), words = all(".causes, .effects li, .tray button")
+  const shown = selector => all(selector).filter(it => it.checkVisibility())
+  const marks = shown(".cut-line"), words = shown(".causes, .effects li, .tray button")
   return {
     marks: marks.map(it => Number(it.dataset.tuft)),
     words: words.map(it => it.textContent),
-    hidden: [...marks, ...all(".quoted"), ...words].filter(it => !isWhole(it)).map(it => it.dataset.tuft ?? it.textContent),
+    hidden: hiddenAmong([...marks, ...shown(".quoted"), ...words]),
   }
 }
 

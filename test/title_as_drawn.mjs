@@ -4,6 +4,7 @@
 import assert from "node:assert/strict"
 import { withTab } from "./chromium.mjs"
 import { open, useScreen } from "./groomer.mjs"
+import { textOf } from "./in_page.mjs"
 
 const haunting = "/?story=goose&cuts=1-3-4-7-9-10-12&finished=yes"
 
@@ -39,7 +40,7 @@ await withTab(async tab => {
   assert(linking.includes("\u202eos"), "the reading doesn't see a word that's forced backward")
   for (const title of linking) {
     await open(tab, `${haunting}&title=${encodeURIComponent(title)}`)
-    const heading = await tab.run(() => document.querySelector("#tale-title").textContent)
+    const heading = await tab.run(textOf, "#tale-title")
     if (heading !== "The First Wife") shown.push(encodeURIComponent(title))
   }
 

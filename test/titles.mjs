@@ -2,7 +2,8 @@
 // Retitling by real keys, clicks and taps, and with text that a page test can't type.
 import assert from "node:assert/strict"
 import { withTab } from "./chromium.mjs"
-import { holdStill, open, until, useScreen } from "./groomer.mjs"
+import { open, until, useScreen } from "./groomer.mjs"
+import { address, bringIntoView, has, holdStill, textOf } from "./in_page.mjs"
 
 const haunting = "/?story=goose&cuts=1-3-4-7-9-10-12&finished=yes"
 const desktop = { width: 1280, height: 800, scheme: "light" }
@@ -23,9 +24,7 @@ function readableLetters() {
 
 // These run here.
 
-const title = tab => tab.run(() => document.querySelector("#tale-title")?.textContent)
-const address = tab => tab.run(() => location.pathname + location.search)
-const isAsking = tab => tab.run(() => document.querySelector("#new-title") !== null)
+const title = tab => tab.run(textOf, "#tale-title")
 
 async function press(tab, key, keyCode, modifiers = 0) {
   const event = { key, windowsVirtualKeyCode: keyCode, modifiers }
@@ -48,12 +47,7 @@ async function touchPoint(tab, screen, point) {
 }
 
 async function touch(tab, screen, selector) {
-  await touchPoint(tab, screen, await tab.run(selector => {
-    const part = document.querySelector(selector)
-    part.scrollIntoView({ block: "start" })
-    const box = part.getBoundingClientRect()
-    return { x: box.x + box.width / 2, y: box.y + box.height / 2 }
-  }, selector))
+  await touchPoint(tab, screen, await tab.run(bringIntoView, selector, "start"))
 }
 
 async function startTyping(tab, screen, text) {
@@ -72,15 +66,15 @@ async function checkStrayKeys(tab) {
   for (const isBlurred of [false, true]) {
     if (isBlurred) await tab.run(() => document.activeElement.blur())
     for (const modifier of [ctrl, meta]) await press(tab, "z", 90, modifier)
-    assert.equal(await address(tab), `${haunting}&title=Maud`)
+    assert.equal(await tab.run(address), `${haunting}&title=Maud`)
   }
 
   await press(tab, "Escape", 27)
-  await until(async () => !await isAsking(tab), "the field to close")
+  await until(async () => !await tab.run(has, "#new-title"), "the field to close")
   assert.equal(await title(tab), "Maud")
   await tab.run(() => document.activeElement.blur())
   await press(tab, "z", 90, ctrl)
-  await until(async () => await address(tab) === "/?story=goose&cuts=1-3-4-7-9-10", "Undo to work again")
+  await until(async () => await tab.run(address) === "/?story=goose&cuts=1-3-4-7-9-10", "Undo to work again")
 }
 
 // The browser may respell an address, and half of a surrogate pair has no spelling in one.
@@ -94,9 +88,9 @@ async function checkReload(tab, typed, expected) {
   }, typed)
 
   await press(tab, "Enter", 13)
-  await until(async () => (await address(tab)).includes("title="), `${expected} in the address`)
+  await until(async () => (await tab.run(address)).includes("title="), `${expected} in the address`)
   assert.equal(await title(tab), expected)
-  await open(tab, await address(tab))
+  await open(tab, await tab.run(address))
   assert.equal(await title(tab), expected)
 }
 
@@ -105,7 +99,7 @@ async function checkHugeTitle(tab) {
   assert.equal(await title(tab), "The First Wife")
   await startTyping(tab, desktop, "W".repeat(100_000))
   await press(tab, "Enter", 13)
-  assert.match(await tab.run(() => document.querySelector("#title-flaw").textContent), /100000 characters/)
+  assert.match(await tab.run(textOf, "#title-flaw"), /100000 characters/)
 }
 
 async function checkWidestTitle(tab, screen) {

@@ -3,17 +3,13 @@
 import assert from "node:assert/strict"
 import { setTimeout as sleep } from "node:timers/promises"
 import { withTab } from "./chromium.mjs"
-import { lineNumbers, middleOfNumber, open, until, untilAimedAt, useScreen } from "./groomer.mjs"
+import { open, until, untilAimedAt, useScreen } from "./groomer.mjs"
+import { all, lineNumbers, middleOf, middleOfNumber, textOf } from "./in_page.mjs"
 
 // These run in the page.
 
-function middleOfLine(number) {
-  const box = document.querySelector(`[data-line="${number}"]`).getBoundingClientRect()
-  return { x: box.x + box.width / 2, y: box.y + box.height / 2 }
-}
-
 function marked() {
-  return [...document.querySelectorAll(".doomed .tuft-number")].map(it => Number(it.textContent))
+  return all(".doomed .tuft-number").map(it => Number(it.textContent))
 }
 
 function numberAt({ x, y }) {
@@ -21,7 +17,7 @@ function numberAt({ x, y }) {
   return line ?? tuft ?? null
 }
 
-function aimedAt() { return document.querySelector(".quoted .puff")?.textContent ?? null }
+function aimedAt() { return textOf(".quoted .puff") ?? null }
 
 function focusedLine() { return document.activeElement.dataset.line }
 
@@ -72,7 +68,7 @@ async function click(tab, point, clickCount = 1) {
 async function restOnLine(tab, screen, number) {
   await useScreen(tab, screen)
   await open(tab, "/?story=goose")
-  const point = await tab.run(middleOfLine, number)
+  const point = await tab.run(middleOf, `[data-line="${number}"]`)
   await mouse(tab, "mouseMoved", point)
   await untilAimedAt(tab, number)
   return point

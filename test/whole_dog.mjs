@@ -5,27 +5,21 @@
 import assert from "node:assert/strict"
 import { setTimeout as sleep } from "node:timers/promises"
 import { withTab } from "./chromium.mjs"
-import { lineNumbers, longPreviews, open, touchTuft, until, untilAimedAt, useScreen } from "./groomer.mjs"
+import { longPreviews, open, touchTuft, until, untilAimedAt, useScreen } from "./groomer.mjs"
+import { all, bringIntoView, has, hiddenAmong, lineNumbers, textOf } from "./in_page.mjs"
 
 const sizes = [[844, 390], [667, 375], [568, 320], [740, 300], [932, 430], [360, 740], [390, 844]]
 
 // She has most to say about this one, which leaves least room for the dog.
 const finished = "/?story=goose&cuts=1-3-4-9-10-12-20&finished=yes"
 
-// This runs in the page. It gives the parts that are off the screen or under something else. A part of
-// the dog may be under another part, and one that `mayScroll` is first brought into view.
+// This runs in the page. A part that `mayScroll` is first brought into view.
 function hidden(selector, mayScroll = false) {
-  const isWhole = part => {
+  if (!has(selector)) return [`any ${selector}`]
+  return all(selector).flatMap(part => {
     if (mayScroll) part.scrollIntoView({ block: "start" })
-    const box = part.getBoundingClientRect(), owner = part.closest(".scene > svg") ?? part
-    const x = box.x + box.width / 2, y = box.y + box.height / 2
-    const edges = [[x, box.top + 2], [x, box.bottom - 2], [box.left + 2, y], [box.right - 2, y]]
-    return edges.every(edge => owner.contains(document.elementFromPoint(...edge)))
-  }
-
-  const parts = [...document.querySelectorAll(selector)]
-  if (parts.length === 0) return [`any ${selector}`]
-  return parts.filter(it => !isWhole(it)).map(it => it.dataset.tuft ?? (it.textContent || it.getAttribute("class")))
+    return hiddenAmong([part])
+  })
 }
 
 // These run here.
@@ -53,12 +47,7 @@ async function checkPage(tab, screen, address, numbers) {
 }
 
 async function tap(tab, selector) {
-  const point = await tab.run(selector => {
-    const part = document.querySelector(selector)
-    part.scrollIntoView({ block: "start" })
-    const box = part.getBoundingClientRect()
-    return { x: box.x + box.width / 2, y: box.y + box.height / 2 }
-  }, selector)
+  const point = await tab.run(bringIntoView, selector, "start")
 
   await tab.send("Input.dispatchTouchEvent", { type: "touchStart", touchPoints: [point] })
   await tab.send("Input.dispatchTouchEvent", { type: "touchEnd", touchPoints: [] })
@@ -67,19 +56,18 @@ async function tap(tab, selector) {
 // Tuft 10 has the most causes, and its preview stays open throughout.
 async function checkOrder(tab, screen) {
   const where = `an order at ${screen.width} by ${screen.height}`
-  const textOf = selector => tab.run(it => document.querySelector(it)?.textContent, selector)
   await open(tab, "/?story=goose&order=1")
   await touchTuft(tab, screen, 10, false)
   await untilAimedAt(tab, 10)
-  assert.equal(await tab.run(() => document.querySelectorAll(".causes li").length), 5)
+  assert.equal(await tab.run(() => all(".causes li").length), 5)
   await expectSeen(tab, `${dog}, .quoted, .causes li, .effects li, .tray button`, where)
   await expectSeen(tab, ".order, .conditions li, .counted, .hint button", `${where}, even by scrolling`, true)
 
   await tap(tab, ".hint button")
-  await until(async () => await textOf(".hint p") === "Clip 1.", `the hint for ${where}`)
+  await until(async () => await tab.run(textOf, ".hint p") === "Clip 1.", `the hint for ${where}`)
   await expectSeen(tab, `${dog}, .hint p, .tray button`, `${where}, after Hint`)
   await tap(tab, `[data-order="2"]`)
-  await until(async () => await textOf(".taken b") === "Drop order 2", `a swap of ${where}`)
+  await until(async () => await tab.run(textOf, ".taken b") === "Drop order 2", `a swap of ${where}`)
 }
 
 // A small window gets the same layout, and there a preview may rise over the line that opened it.

@@ -4,7 +4,8 @@
 import assert from "node:assert/strict"
 import { setTimeout as sleep } from "node:timers/promises"
 import { withTab } from "./chromium.mjs"
-import { holdStill, open, until, untilAimedAt, useScreen } from "./groomer.mjs"
+import { open, until, untilAimedAt, useScreen } from "./groomer.mjs"
+import { holdStill, textOf } from "./in_page.mjs"
 import { expectAllSeen, glance, pictureHeight, scrollsSideways } from "./sight.mjs"
 
 // Each layout at its tightest, and some common sizes, as a width, a height and the sizes of text to try.
@@ -88,7 +89,7 @@ async function checkScreen(tab, screen) {
   if (screen.isTouch) await checkButton(tab, ".tray", "Snip", `a preview at ${size}`)
   await sleep(100) // A preview has to have been up for a tenth of a second.
   await click(tab, `[data-line="9"]`)
-  await until(() => tab.run(() => document.querySelector(".tray").textContent.startsWith("Snip!")), "the cut")
+  await until(() => tab.run(() => textOf(".tray").startsWith("Snip!")), "the cut")
   await checkPage(tab, screen, `a long report at ${size}`)
 
   await open(tab, finished)
