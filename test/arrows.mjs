@@ -3,13 +3,13 @@
 // large a number is drawn, or what's drawn over what.
 import assert from "node:assert/strict"
 import { withTab } from "./chromium.mjs"
-import { open, touchTuft, untilAimedAt, useScreen } from "./groomer.mjs"
+import { aimAtTuft, open, useScreen } from "./groomer.mjs"
 import { all, lineNumbers } from "./in_page.mjs"
 
 // A phone's numbers are larger for their tufts.
 const screens = [
-  { width: 1366, height: 768, scheme: "light" },
-  { width: 360, height: 740, scheme: "light", isTouch: true },
+  { width: 1366, height: 768 },
+  { width: 360, height: 740, isTouch: true },
 ]
 
 // This runs in the page.
@@ -54,8 +54,7 @@ await withTab(async tab => {
       await open(tab, address)
       assert.deepEqual(await tab.run(faults), [], `${address} at ${screen.width}`)
       for (const number of await tab.run(lineNumbers)) {
-        await touchTuft(tab, screen, number, false)
-        await untilAimedAt(tab, number)
+        await aimAtTuft(tab, number)
         assert.deepEqual(await tab.run(faults), [], `${address} at ${screen.width}, aiming at ${number}`)
       }
     }

@@ -3,7 +3,7 @@
 // were one color or an arrow had no ink.
 import assert from "node:assert/strict"
 import { withTab } from "./chromium.mjs"
-import { open, photograph, touchTuft, untilAimedAt, useScreen } from "./groomer.mjs"
+import { aimAtTuft, open, photograph, useScreen } from "./groomer.mjs"
 import { all, holdStill, pointsAlong, readPixels } from "./in_page.mjs"
 
 // This runs in the page.
@@ -64,8 +64,7 @@ function expectDrawn(arrows, isItsColor, what) {
 
 await withTab(async tab => {
   for (const scheme of ["light", "dark"]) {
-    const screen = { width: 1280, height: 1800, scheme } // This is tall enough for the whole story.
-    await useScreen(tab, screen)
+    await useScreen(tab, { width: 1280, height: 1800, scheme }) // This is tall enough for the whole story.
     await open(tab, "/?story=goose")
     const { tufts, chain } = await look(tab)
     assert.deepEqual(new Set(tufts.map(it => it.dye)), new Set(Object.keys(hues)))
@@ -75,8 +74,7 @@ await withTab(async tab => {
     }
 
     expectDrawn(chain, isInk, "an arrow of the chain")
-    await touchTuft(tab, screen, 10, false)
-    await untilAimedAt(tab, 10)
+    await aimAtTuft(tab, 10)
     expectDrawn((await look(tab)).shifts, isTeal, "an arrow from a new cause")
   }
 })

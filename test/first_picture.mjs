@@ -3,7 +3,9 @@
 // scripts let the page settle before they look, and this one stops the clock.
 import assert from "node:assert/strict"
 import { withTab } from "./chromium.mjs"
-import { open, photograph, touchTuft, until, untilAimedAt, useScreen } from "./groomer.mjs"
+import {
+  aimAtTuft, focus, line, moveMouse, open, photograph, pressKey, until, untilAimedAt, useScreen,
+} from "./groomer.mjs"
 import { all, has, holdStill, readPixels } from "./in_page.mjs"
 
 // These run in the page.
@@ -42,13 +44,8 @@ async function look(tab) {
   return tab.run(measure, await photograph(tab))
 }
 
-async function aimAt(tab, number) {
-  await touchTuft(tab, screen, number, false)
-  await untilAimedAt(tab, number)
-}
-
-async function closeBy(tab, method, params) {
-  await tab.send(method, params)
+async function closeBy(tab, step) {
+  await step()
   await until(() => tab.run(() => !has(".quoted")), "the scissors to close")
 }
 
@@ -69,14 +66,14 @@ await withTab(async tab => {
     await tab.send("Emulation.setFocusEmulationEnabled", { enabled: true })
     await open(tab, "/?story=marrow")
     await tab.send("Animation.setPlaybackRate", { playbackRate: 0 })
-    for (const number of [1, 2, 10]) await expectAtOnce(tab, `pointing at ${number}`, () => aimAt(tab, number))
-    await expectAtOnce(tab, "Escape", () => closeBy(tab, "Input.dispatchKeyEvent", { type: "keyDown", key: "Escape" }))
+    for (const number of [1, 2, 10]) await expectAtOnce(tab, `pointing at ${number}`, () => aimAtTuft(tab, number))
+    await expectAtOnce(tab, "Escape", () => closeBy(tab, () => pressKey(tab, "Escape")))
     await expectAtOnce(tab, "the focus on 1", async () => {
-      await tab.run(() => document.querySelector(`[data-line="1"]`).focus())
+      await focus(tab, line(1))
       await untilAimedAt(tab, 1)
     })
 
-    await expectAtOnce(tab, "pointing at 14", () => aimAt(tab, 14))
-    await expectAtOnce(tab, "moving off", () => closeBy(tab, "Input.dispatchMouseEvent", { type: "mouseMoved", x: 1, y: 1 }))
+    await expectAtOnce(tab, "pointing at 14", () => aimAtTuft(tab, 14))
+    await expectAtOnce(tab, "moving off", () => closeBy(tab, () => moveMouse(tab, { x: 1, y: 1 })))
   }
 })

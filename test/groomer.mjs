@@ -1,7 +1,7 @@
 // What the scripts do to the page. Tufts go by the numbers that they wear.
 import assert from "node:assert/strict"
 import { setTimeout as sleep } from "node:timers/promises"
-import { has, holdStill, middleOfNumber, textOf } from "./in_page.mjs"
+import { bringIntoView, has, holdStill, middleOf, middleOfNumber, textOf } from "./in_page.mjs"
 
 // These are among the longest that each story has, as an address and the tuft to aim at there.
 export const longPreviews = [
@@ -12,13 +12,31 @@ export const longPreviews = [
   ["/?story=ferry&cuts=1-3-8-11-12-14-15-19-20", 7],
 ]
 
-export async function useScreen(tab, screen) {
-  const { width, height, scheme, isTouch = false, font = 16 } = screen
+export const line = number => `[data-line="${number}"]`
+
+// The tab is then worked by a finger if the screen `isTouch`, and otherwise by a mouse.
+export async function useScreen(tab, { width, height, scheme = "light", isTouch = false, font = 16 }) {
+  tab.isTouch = isTouch
   await tab.send("Emulation.setDeviceMetricsOverride", { width, height, deviceScaleFactor: 1, mobile: isTouch })
   await tab.send("Emulation.setTouchEmulationEnabled", { enabled: isTouch })
   await tab.send("Emulation.setEmulatedMedia", { features: [{ name: "prefers-color-scheme", value: scheme }] })
   await tab.send("Page.setFontSizes", { fontSizes: { standard: font } })
 }
+
+export async function open(tab, address) {
+  await moveMouse(tab, { x: 1, y: 1 })
+  await tab.run(() => document.body.replaceChildren())
+  await tab.visit(address)
+  await until(() => tab.run(has, ".sheet").catch(() => false), "the page")
+  await tab.run(holdStill)
+}
+
+// A screenshot, for readPixels to decode in the page.
+export async function photograph(tab) {
+  return (await tab.send("Page.captureScreenshot", { optimizeForSpeed: true })).data
+}
+
+// Waiting
 
 export async function until(condition, what) {
   for (let tries = 0; !await condition(); tries++) {
@@ -27,36 +45,75 @@ export async function until(condition, what) {
   }
 }
 
-export async function open(tab, address) {
-  await tab.send("Input.dispatchMouseEvent", { type: "mouseMoved", x: 1, y: 1 })
-  await tab.run(() => document.body.replaceChildren())
-  await tab.visit(address)
-  await until(() => tab.run(has, ".sheet").catch(() => false), "the page")
-  await tab.run(holdStill)
-}
-
-// A mouse points and then clicks, and a finger taps twice. Both go for the number that the tuft wears.
-export async function touchTuft(tab, screen, number, isCut) {
-  await touchPoint(tab, screen, await tab.run(middleOfNumber, number), isCut)
-}
-
-export async function touchPoint(tab, screen, point, isCut) {
-  if (screen.isTouch) {
-    await tab.send("Input.dispatchTouchEvent", { type: "touchStart", touchPoints: [point] })
-    await tab.send("Input.dispatchTouchEvent", { type: "touchEnd", touchPoints: [] })
-    return
-  }
-
-  for (const type of isCut ? ["mousePressed", "mouseReleased"] : ["mouseMoved"]) {
-    await tab.send("Input.dispatchMouseEvent", { type, ...point, button: isCut ? "left" : "none", clickCount: 1 })
-  }
-}
-
 export function untilAimedAt(tab, number) {
   return until(async () => await tab.run(textOf, ".quoted .puff") == number, `the preview of ${number}`)
 }
 
-// A screenshot, for readPixels to decode in the page.
-export async function photograph(tab) {
-  return (await tab.send("Page.captureScreenshot", { optimizeForSpeed: true })).data
+// Nothing can be cut until its preview has been up for a tenth of a second.
+export const untilReadyToCut = () => sleep(200)
+
+// The mouse and the finger
+
+const sendMouse = (tab, event) => tab.send("Input.dispatchMouseEvent", event)
+
+export const moveMouse = (tab, point) => sendMouse(tab, { type: "mouseMoved", ...point })
+
+export const turnWheel = (tab, point, deltaY) => sendMouse(tab, { type: "mouseWheel", ...point, deltaX: 0, deltaY })
+
+// A mouse clicks, and a finger taps.
+export async function pressAt(tab, point, clickCount = 1) {
+  if (tab.isTouch) {
+    await tab.send("Input.dispatchTouchEvent", { type: "touchStart", touchPoints: [point] })
+    await tab.send("Input.dispatchTouchEvent", { type: "touchEnd", touchPoints: [] })
+  } else {
+    for (const type of ["mousePressed", "mouseReleased"]) {
+      await sendMouse(tab, { type, ...point, button: "left", clickCount })
+    }
+  }
 }
+
+// A mouse points, and a finger taps.
+export const aimAt = (tab, point) => tab.isTouch ? pressAt(tab, point) : moveMouse(tab, point)
+
+export async function aimAtTuft(tab, number) {
+  await aimAt(tab, await tab.run(middleOfNumber, number))
+  await untilAimedAt(tab, number)
+}
+
+export async function cutAimedTuft(tab, number) {
+  await untilReadyToCut()
+  await pressAt(tab, await tab.run(middleOfNumber, number))
+}
+
+// Presses a part where it is now, and so misses one that's out of sight.
+export async function press(tab, selector) {
+  await pressAt(tab, await tab.run(middleOf, selector))
+  await tab.run(holdStill)
+}
+
+export async function scrollAndPress(tab, selector) {
+  await tab.run(bringIntoView, selector, "start")
+  await press(tab, selector)
+}
+
+// This sets a scene, and isn't what a reader does: it reaches a part even if that's covered or off the screen.
+export async function fireClick(tab, selector) {
+  const fire = it => document.querySelector(it).dispatchEvent(new MouseEvent("click", { bubbles: true, detail: 1 }))
+  await tab.run(fire, selector)
+  await tab.run(holdStill)
+}
+
+// The keyboard
+
+export const ctrl = 2
+export const meta = 4
+
+const keyCodes = { Tab: 9, Enter: 13, Escape: 27, PageDown: 34, ArrowRight: 39, z: 90 }
+
+export async function pressKey(tab, key, modifiers = 0) {
+  const event = { key, code: key === "z" ? "KeyZ" : key, windowsVirtualKeyCode: keyCodes[key], modifiers }
+  await tab.send("Input.dispatchKeyEvent", { type: "keyDown", text: key === "Enter" ? "\r" : "", ...event })
+  await tab.send("Input.dispatchKeyEvent", { type: "keyUp", ...event })
+}
+
+export const focus = (tab, selector) => tab.run(it => document.querySelector(it).focus(), selector)

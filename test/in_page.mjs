@@ -11,9 +11,11 @@ export function address() { return location.pathname + location.search }
 
 export function lineNumbers() { return all("[data-line]").map(line => Number(line.dataset.line)) }
 
+export function boxOf(selector) { return document.querySelector(selector).getBoundingClientRect() }
+
 export function middleOfBox(box) { return { x: box.x + box.width / 2, y: box.y + box.height / 2 } }
 
-export function middleOf(selector) { return middleOfBox(document.querySelector(selector).getBoundingClientRect()) }
+export function middleOf(selector) { return middleOfBox(boxOf(selector)) }
 
 export function middleOfNumber(number) {
   return middleOfBox(all(".tuft-number").find(it => it.textContent == number).getBoundingClientRect())

@@ -2,7 +2,7 @@
 // A reader whose browser has very large text reads the story and finishes it, by the wheel and clicks alone.
 import assert from "node:assert/strict"
 import { withTab } from "./chromium.mjs"
-import { open, touchPoint, until, useScreen } from "./groomer.mjs"
+import { open, press, turnWheel, until, useScreen } from "./groomer.mjs"
 import { all, has, holdStill, lineNumbers, middleOf, scrollToEnd, textOf } from "./in_page.mjs"
 import { expectAllSeen, glance, pictureHeight, scrollsSideways } from "./sight.mjs"
 
@@ -19,7 +19,7 @@ async function readToTheEnd(tab, screen, where) {
   const point = { x: (await tab.run(middleOf, ".sheet")).x, y: screen.height / 2 }, glances = []
   for (let still = 0, last; still < 5;) {
     glances.push(await tab.run(glance))
-    await tab.send("Input.dispatchMouseEvent", { type: "mouseWheel", ...point, deltaX: 0, deltaY: 60 })
+    await turnWheel(tab, point, 60)
     await tab.run(holdStill)
     const distance = await tab.run(distanceScrolled)
     still = distance === last ? still + 1 : 0
@@ -29,15 +29,13 @@ async function readToTheEnd(tab, screen, where) {
   expectAllSeen(glances, where)
 }
 
-const click = async (tab, screen, selector) => touchPoint(tab, screen, await tab.run(middleOf, selector), true)
-
 async function checkOrder(tab) {
-  const screen = { width: 860, height: 760, font: 24, scheme: "light" }
+  const screen = { width: 860, height: 760, font: 24 }
   await useScreen(tab, screen)
   await open(tab, "/?story=ferry&order=3&cuts=1-4-5-6-10")
   assert.deepEqual(await tab.run(lineNumbers), [3, 8, 13, 16, 17, 18, 19, 20])
   await readToTheEnd(tab, screen, "a filled order")
-  await click(tab, screen, "#finish")
+  await press(tab, "#finish")
   await until(async () => await tab.run(textOf, "#tale-title") === "Nothing to Declare", "the tale")
   assert.equal((await tab.run(textOf, ".shelf .won")).trim(), "a racket")
   assert(await tab.run(has, ".reply .awarded"), "it won no medal")
@@ -46,7 +44,7 @@ async function checkOrder(tab) {
 }
 
 async function checkLowWindow(tab) {
-  const screen = { width: 1280, height: 600, font: 24, scheme: "light" }
+  const screen = { width: 1280, height: 600, font: 24 }
   await useScreen(tab, screen)
   await open(tab, "/?story=ferry")
   assert((await tab.run(glance)).lines.filter(it => it.isWhole).length >= 3, "the story opens as a slit")
@@ -55,12 +53,12 @@ async function checkLowWindow(tab) {
   await open(tab, "/?story=ferry&order=2&cuts=1-4-5-6-10-20&finished=yes")
   assert(await tab.run(pictureHeight) >= 200, "the picture is too small")
   await readToTheEnd(tab, screen, "a finished tale")
-  await click(tab, screen, ".finish")
+  await press(tab, ".finish")
   await until(async () => /Copied|wouldn't copy/.test(await tab.run(textOf, ".toasts")), "an answer to Copy tale and link")
 }
 
 async function checkPhone(tab) {
-  await useScreen(tab, { width: 390, height: 844, font: 24, scheme: "light", isTouch: true })
+  await useScreen(tab, { width: 390, height: 844, font: 24, isTouch: true })
   await open(tab, "/?story=goose&cuts=1-3-4-7-9-10-12&finished=yes")
   await tab.run(scrollToEnd)
   const whole = (await tab.run(glance)).buttons.filter(it => it.isWhole).map(it => it.name)

@@ -3,8 +3,8 @@
 // Page tests have no scroll bars, which take room from the words.
 import assert from "node:assert/strict"
 import { withTab } from "./chromium.mjs"
-import { longPreviews, open, touchTuft, untilAimedAt, useScreen } from "./groomer.mjs"
-import { all, hiddenAmong, middleOfNumber } from "./in_page.mjs"
+import { aimAtTuft, longPreviews, open, useScreen } from "./groomer.mjs"
+import { all, boxOf, hiddenAmong, middleOfNumber } from "./in_page.mjs"
 
 // Each layout at its narrowest, and the tightest again for a reader who has set a larger font.
 const screens = [
@@ -18,7 +18,7 @@ const screens = [
 // This runs in the page.
 function hiddenParts() {
   // The tray may not make room by covering a tuft that's marked.
-  const trayTop = document.querySelector(".tray").getBoundingClientRect().top
+  const trayTop = boxOf(".tray").top
   const covered = all(".doomed .tuft-mark").filter(it => it.getBoundingClientRect().bottom > trayTop)
   return [...hiddenAmong(all(".quoted, .causes, .effects li")), ...covered.map(it => it.parentNode.textContent)]
 }
@@ -27,8 +27,7 @@ async function checkPreview(tab, screen, address, number) {
   const where = `${address} at ${JSON.stringify(screen)}`
   await open(tab, address)
   const place = await tab.run(middleOfNumber, number)
-  await touchTuft(tab, screen, number, false)
-  await untilAimedAt(tab, number)
+  await aimAtTuft(tab, number)
   const hidden = await tab.run(hiddenParts)
   assert.deepEqual(hidden, [], `can't see ${JSON.stringify(hidden)} in ${where}`)
   assert.deepEqual(await tab.run(middleOfNumber, number), place, `the dog moved in ${where}`)
@@ -36,7 +35,7 @@ async function checkPreview(tab, screen, address, number) {
 
 await withTab(async tab => {
   for (const screen of screens) {
-    await useScreen(tab, { ...screen, scheme: "light" })
+    await useScreen(tab, screen)
     for (const [address, number] of longPreviews) await checkPreview(tab, screen, address, number)
   }
 })

@@ -1,17 +1,15 @@
 #!/usr/bin/env node
 // In a low window, a preview's marks and all its words are in view together.
 import assert from "node:assert/strict"
-import { setTimeout as sleep } from "node:timers/promises"
 import { withTab } from "./chromium.mjs"
-import { open, touchPoint, until, untilAimedAt, useScreen } from "./groomer.mjs"
-import { bringIntoView, lineNumbers, middleOf, middleOfNumber } from "./in_page.mjs"
+import { aimAt, line, open, press, until, untilAimedAt, untilReadyToCut, useScreen } from "./groomer.mjs"
+import { bringIntoView, lineNumbers, middleOfNumber } from "./in_page.mjs"
 import { previewInView } from "./sight.mjs"
 
 async function checkShortPhone(tab, width, height) {
-  const screen = { width, height, scheme: "light", isTouch: true }
-  await useScreen(tab, screen)
+  await useScreen(tab, { width, height, isTouch: true })
   await open(tab, "/?story=goose&cuts=1-3-4-7-9-10-12")
-  await touchPoint(tab, screen, await tab.run(bringIntoView, `[data-line="8"]`, "center"), false)
+  await aimAt(tab, await tab.run(bringIntoView, line(8), "center"))
   await untilAimedAt(tab, 8)
   assert.deepEqual(await tab.run(previewInView), {
     marks: [8, 17, 18, 19, 20],
@@ -21,18 +19,17 @@ async function checkShortPhone(tab, width, height) {
     hidden: [],
   })
 
-  await sleep(200) // A preview has to have been up for a tenth of a second.
-  await touchPoint(tab, screen, await tab.run(middleOf, ".tray button"), true)
+  await untilReadyToCut()
+  await press(tab, ".tray button")
   await until(async () => `${await tab.run(lineNumbers)}` === "6", "Snip to leave only 6")
 }
 
 async function checkWideWindow(tab, width, height) {
-  const screen = { width, height, scheme: "light" }
-  await useScreen(tab, screen)
-  for (const placeOf of [() => middleOfNumber(4), () => bringIntoView(`[data-line="4"]`, "center")]) {
+  await useScreen(tab, { width, height })
+  for (const place of [[middleOfNumber, 4], [bringIntoView, line(4), "center"]]) {
     await open(tab, "/?story=goose&cuts=1-3")
-    const point = await tab.run(placeOf), dog = await tab.run(middleOfNumber, 4)
-    await touchPoint(tab, screen, point, false)
+    const point = await tab.run(...place), dog = await tab.run(middleOfNumber, 4)
+    await aimAt(tab, point)
     await untilAimedAt(tab, 4)
     assert.deepEqual(await tab.run(previewInView), {
       marks: [4, 5],

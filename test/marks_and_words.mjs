@@ -3,7 +3,7 @@
 // still, whether a tuft or a line was aimed at, and wherever the page was scrolled to.
 import assert from "node:assert/strict"
 import { withTab } from "./chromium.mjs"
-import { longPreviews, open, touchPoint, until, untilAimedAt, useScreen } from "./groomer.mjs"
+import { aimAt, line, longPreviews, open, until, untilAimedAt, useScreen } from "./groomer.mjs"
 import { bringIntoView, has, lineNumbers, middleOfNumber, scrollToEnd } from "./in_page.mjs"
 import { previewInView } from "./sight.mjs"
 
@@ -29,14 +29,14 @@ function drawAddress() {
   return `/?story=${drawFrom(["goose", "marrow", "ferry"])}&cuts=${cuts.join("-")}`
 }
 
-async function checkAim(tab, screen, point, number, where) {
+async function checkAim(tab, point, number, where) {
   const dog = await tab.run(middleOfNumber, number)
-  await touchPoint(tab, screen, point, false)
+  await aimAt(tab, point)
   await untilAimedAt(tab, number).catch(() => assert.fail(`no preview came from ${where}`))
   const { marks, hidden } = await tab.run(previewInView)
   assert(marks.includes(number) && hidden.length === 0, `can't see ${hidden.join(", ")} from ${where}`)
   assert.deepEqual(await tab.run(middleOfNumber, number), dog, `the dog moved from ${where}`)
-  await touchPoint(tab, screen, { x: 40, y: dog.y }, false) // That's well to the left of him.
+  await aimAt(tab, { x: 40, y: dog.y }) // That's well to the left of him.
   await until(() => tab.run(() => !has(".quoted")), `the scissors to close from ${where}`)
 }
 
@@ -46,14 +46,14 @@ async function checkPreview(tab, screen, address, chosen) {
   await open(tab, ordered)
   const number = chosen ?? drawFrom(await tab.run(lineNumbers))
   const where = `${number} of ${ordered} at ${screen.width} by ${screen.height}`
-  await checkAim(tab, screen, await tab.run(middleOfNumber, number), number, `tuft ${where}`)
-  await checkAim(tab, screen, await tab.run(bringIntoView, `[data-line="${number}"]`, "center"), number, `line ${where}`)
+  await checkAim(tab, await tab.run(middleOfNumber, number), number, `tuft ${where}`)
+  await checkAim(tab, await tab.run(bringIntoView, line(number), "center"), number, `line ${where}`)
   await tab.run(scrollToEnd)
-  await checkAim(tab, screen, await tab.run(middleOfNumber, number), number, `the page's end and tuft ${where}`)
+  await checkAim(tab, await tab.run(middleOfNumber, number), number, `the page's end and tuft ${where}`)
 }
 
 async function checkScreen(tab, screen) {
-  await useScreen(tab, { ...screen, scheme: "light" })
+  await useScreen(tab, screen)
   for (const [address, number] of [...tallest, drawFrom(longPreviews), [drawAddress()], [drawAddress()]]) {
     await checkPreview(tab, screen, address, number)
   }

@@ -1,21 +1,16 @@
 #!/usr/bin/env node
 // Things that a browser can do to the page, and that a page test can't stage.
 import assert from "node:assert/strict"
-import { setTimeout as sleep } from "node:timers/promises"
 import { withTab } from "./chromium.mjs"
-import { open, touchTuft, until, untilAimedAt, useScreen } from "./groomer.mjs"
+import { aimAtTuft, cutAimedTuft, fireClick, open, until, useScreen } from "./groomer.mjs"
 import { address, has, lineNumbers, textOf } from "./in_page.mjs"
-
-const screen = { width: 1280, height: 800, scheme: "light" }
 
 // Back from a fragment changes the address without loading the page again.
 async function checkBack(tab) {
   await open(tab, "/?story=goose")
   await tab.run(() => { location.hash = "top" })
-  await touchTuft(tab, screen, 1, false)
-  await untilAimedAt(tab, 1)
-  await sleep(200) // A preview has to have been up for a tenth of a second.
-  await touchTuft(tab, screen, 1, true)
+  await aimAtTuft(tab, 1)
+  await cutAimedTuft(tab, 1)
   await until(() => tab.run(() => location.search.includes("cuts=1")), "the cut")
 
   await tab.run(() => new Promise(done => {
@@ -35,11 +30,11 @@ async function checkRefusedCopy(tab) {
     const refuse = () => Promise.reject(new DOMException("Write permission denied.", "NotAllowedError"))
     Object.assign(navigator.clipboard, { write: refuse, writeText: refuse })
     document.execCommand = () => false
-    document.querySelector("#finish").click()
   })
 
+  await fireClick(tab, "#finish")
   await until(() => tab.run(has, ".finale"), "the finished tale")
-  await tab.run(() => document.querySelector(".finish").click())
+  await fireClick(tab, ".finish")
   const notice = () => tab.run(textOf, ".toasts")
   await until(notice, "a notice")
   assert.match(await notice(), /This browser wouldn't copy it\. The page's address leads to this dog\./)
@@ -47,7 +42,7 @@ async function checkRefusedCopy(tab) {
 }
 
 await withTab(async tab => {
-  await useScreen(tab, screen)
+  await useScreen(tab, { width: 1280, height: 800 })
   await checkBack(tab)
   await checkRefusedCopy(tab)
 })

@@ -3,7 +3,7 @@
 import assert from "node:assert/strict"
 import { withTab } from "./chromium.mjs"
 import { open, useScreen } from "./groomer.mjs"
-import { textOf } from "./in_page.mjs"
+import { boxOf, textOf } from "./in_page.mjs"
 
 // For each order, the six cuts or fewer that make a hint search furthest, and how many to undo.
 const hardest = [
@@ -21,7 +21,7 @@ const hardest = [
 // This runs in the page.
 async function askForHint() {
   const answer = () => textOf(".hint p")
-  const storyTop = () => document.querySelector(".ramble").getBoundingClientRect().top
+  const storyTop = () => boxOf(".ramble").top
   const top = storyTop(), start = performance.now()
   document.querySelector(".hint button").click()
   while (answer() === "" && performance.now() - start < 5000) await new Promise(done => setTimeout(done))
@@ -29,7 +29,7 @@ async function askForHint() {
 }
 
 await withTab(async tab => {
-  await useScreen(tab, { width: 860, height: 600, scheme: "light" })
+  await useScreen(tab, { width: 860, height: 600 })
   for (const [address, count] of hardest) {
     await open(tab, `/?story=${address}`)
     const { answer, ms, moved } = await tab.run(askForHint)

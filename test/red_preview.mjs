@@ -2,19 +2,18 @@
 // The third rule, as the eye has it: the tufts and lines that turn red on the screen are just the ones
 // that the cut then takes. Page tests read classes, and would pass if no style answered to them.
 import assert from "node:assert/strict"
-import { setTimeout as sleep } from "node:timers/promises"
 import { withTab } from "./chromium.mjs"
-import { open, photograph, touchTuft, until, untilAimedAt, useScreen } from "./groomer.mjs"
+import { aimAtTuft, cutAimedTuft, line, open, photograph, until, useScreen } from "./groomer.mjs"
 import { all, bringIntoView, holdStill, isWhole, lineNumbers, pointsAlong, readPixels } from "./in_page.mjs"
 
 // Each cut is an address and the tuft to clip there. The second takes all that's left of the coat.
 const screens = [
   {
-    name: "desktop", width: 1280, height: 800, scheme: "light",
+    name: "desktop", width: 1280, height: 800,
     cuts: [["/?story=goose", 1], ["/?story=goose&cuts=1-3-6", 4]],
   },
   { name: "dark laptop", width: 1000, height: 700, scheme: "dark", cuts: [["/?story=marrow&cuts=2-4", 6]] },
-  { name: "phone", width: 360, height: 740, scheme: "light", isTouch: true, cuts: [["/?story=ferry&cuts=1-3", 4]] },
+  { name: "phone", width: 360, height: 740, isTouch: true, cuts: [["/?story=ferry&cuts=1-3", 4]] },
 ]
 
 // This runs in the page.
@@ -59,10 +58,10 @@ async function look(tab) {
 async function redParts(tab) {
   const seen = await look(tab)
   for (const number of await tab.run(lineNumbers)) {
-    if (seen.puffs.some(([line]) => line == number)) continue
-    await tab.run(bringIntoView, `[data-line="${number}"]`, "start")
+    if (seen.puffs.some(([it]) => it == number)) continue
+    await tab.run(bringIntoView, line(number), "start")
     const { puffs, words } = await look(tab)
-    assert(puffs.some(([line]) => line == number), `line ${number} can't be brought into view`)
+    assert(puffs.some(([it]) => it == number), `line ${number} can't be brought into view`)
     seen.puffs.push(...puffs)
     seen.words.push(...words)
   }
@@ -77,23 +76,17 @@ function expectRed(found, numbers, when) {
 }
 
 // Tufts overlap, and none may lie over another's number.
-async function checkAims(tab, screen) {
+async function checkAims(tab) {
   await open(tab, "/")
-  for (const number of await tab.run(lineNumbers)) {
-    await touchTuft(tab, screen, number, false)
-    await untilAimedAt(tab, number)
-  }
+  for (const number of await tab.run(lineNumbers)) await aimAtTuft(tab, number)
 }
 
 async function checkCut(tab, screen, address, number) {
   await open(tab, address)
   const before = await tab.run(lineNumbers)
-  await touchTuft(tab, screen, number, false)
-  await untilAimedAt(tab, number)
+  await aimAtTuft(tab, number)
   const red = await redParts(tab)
-  await sleep(200) // A preview has to have been up for a tenth of a second.
-
-  await touchTuft(tab, screen, number, true)
+  await cutAimedTuft(tab, number)
   await until(async () => !(await tab.run(lineNumbers)).includes(number), `tuft ${number} to fall`)
   const after = await tab.run(lineNumbers)
   expectRed(red, before.filter(it => !after.includes(it)), `${screen.name}, aiming at ${number}`)
@@ -103,7 +96,7 @@ async function checkCut(tab, screen, address, number) {
 await withTab(async tab => {
   for (const screen of screens) {
     await useScreen(tab, screen)
-    await checkAims(tab, screen)
+    await checkAims(tab)
     for (const [address, number] of screen.cuts) await checkCut(tab, screen, address, number)
   }
 })

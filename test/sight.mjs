@@ -1,6 +1,6 @@
 // What a reader can see and reach as the page is scrolled.
 import assert from "node:assert/strict"
-import { all, hiddenAmong, isWhole } from "./in_page.mjs"
+import { all, boxOf, hiddenAmong, isWhole } from "./in_page.mjs"
 
 // These run in the page.
 
@@ -39,8 +39,7 @@ export function previewInView() {
 
 // The height that the picture is drawn at, less any of it that's cut off or under the tray.
 export function pictureHeight() {
-  const box = selector => document.querySelector(selector).getBoundingClientRect()
-  const picture = box(".scene > svg"), foot = Math.min(box(".scene").bottom, box(".tray").top)
+  const picture = boxOf(".scene > svg"), foot = Math.min(boxOf(".scene").bottom, boxOf(".tray").top)
   return Math.min(picture.height, picture.width * 2 / 3) - Math.max(0, picture.bottom - foot)
 }
 

@@ -2,12 +2,11 @@
 // Retitling by real keys, clicks and taps, and with text that a page test can't type.
 import assert from "node:assert/strict"
 import { withTab } from "./chromium.mjs"
-import { open, until, useScreen } from "./groomer.mjs"
-import { address, bringIntoView, has, holdStill, textOf } from "./in_page.mjs"
+import { ctrl, meta, open, pressAt, pressKey, scrollAndPress, until, useScreen } from "./groomer.mjs"
+import { address, has, holdStill, textOf } from "./in_page.mjs"
 
 const haunting = "/?story=goose&cuts=1-3-4-7-9-10-12&finished=yes"
-const desktop = { width: 1280, height: 800, scheme: "light" }
-const [ctrl, meta] = [2, 4]
+const desktop = { width: 1280, height: 800 }
 
 // This runs in the page. It counts the title's letters that are on the screen with nothing over them.
 function readableLetters() {
@@ -26,32 +25,8 @@ function readableLetters() {
 
 const title = tab => tab.run(textOf, "#tale-title")
 
-async function press(tab, key, keyCode, modifiers = 0) {
-  const event = { key, windowsVirtualKeyCode: keyCode, modifiers }
-  await tab.send("Input.dispatchKeyEvent", { type: "keyDown", text: key === "Enter" ? "\r" : "", ...event })
-  await tab.send("Input.dispatchKeyEvent", { type: "keyUp", ...event })
-  await tab.run(holdStill)
-}
-
-async function touchPoint(tab, screen, point) {
-  if (screen.isTouch) {
-    await tab.send("Input.dispatchTouchEvent", { type: "touchStart", touchPoints: [point] })
-    await tab.send("Input.dispatchTouchEvent", { type: "touchEnd", touchPoints: [] })
-  } else {
-    for (const type of ["mousePressed", "mouseReleased"]) {
-      await tab.send("Input.dispatchMouseEvent", { type, ...point, button: "left", clickCount: 1 })
-    }
-  }
-
-  await tab.run(holdStill)
-}
-
-async function touch(tab, screen, selector) {
-  await touchPoint(tab, screen, await tab.run(bringIntoView, selector, "start"))
-}
-
-async function startTyping(tab, screen, text) {
-  await touch(tab, screen, ".retitle")
+async function startTyping(tab, text) {
+  await scrollAndPress(tab, ".retitle")
   await until(() => tab.run(() => document.activeElement.id === "new-title"), "the field")
   await tab.send("Input.insertText", { text })
   await tab.run(holdStill)
@@ -60,34 +35,36 @@ async function startTyping(tab, screen, text) {
 // A stray click keeps what's been typed, and wherever the focus goes, the dog is out of Undo's reach.
 async function checkStrayKeys(tab) {
   await open(tab, `${haunting}&title=Maud`)
-  await startTyping(tab, desktop, "Goose")
-  await touchPoint(tab, desktop, { x: 5, y: 700 })
+  await startTyping(tab, "Goose")
+  await pressAt(tab, { x: 5, y: 700 })
+  await tab.run(holdStill)
   assert.equal(await tab.run(() => document.querySelector("#new-title").value), "Goose")
   for (const isBlurred of [false, true]) {
     if (isBlurred) await tab.run(() => document.activeElement.blur())
-    for (const modifier of [ctrl, meta]) await press(tab, "z", 90, modifier)
+    for (const modifier of [ctrl, meta]) await pressKey(tab, "z", modifier)
+    await tab.run(holdStill)
     assert.equal(await tab.run(address), `${haunting}&title=Maud`)
   }
 
-  await press(tab, "Escape", 27)
+  await pressKey(tab, "Escape")
   await until(async () => !await tab.run(has, "#new-title"), "the field to close")
   assert.equal(await title(tab), "Maud")
   await tab.run(() => document.activeElement.blur())
-  await press(tab, "z", 90, ctrl)
+  await pressKey(tab, "z", ctrl)
   await until(async () => await tab.run(address) === "/?story=goose&cuts=1-3-4-7-9-10", "Undo to work again")
 }
 
 // The browser may respell an address, and half of a surrogate pair has no spelling in one.
 async function checkReload(tab, typed, expected) {
   await open(tab, haunting)
-  await startTyping(tab, desktop, "?")
+  await startTyping(tab, "?")
   await tab.run(typed => {
     const field = document.querySelector("#new-title")
     field.value = typed
     field.dispatchEvent(new InputEvent("input", { bubbles: true }))
   }, typed)
 
-  await press(tab, "Enter", 13)
+  await pressKey(tab, "Enter")
   await until(async () => (await tab.run(address)).includes("title="), `${expected} in the address`)
   assert.equal(await title(tab), expected)
   await open(tab, await tab.run(address))
@@ -97,8 +74,9 @@ async function checkReload(tab, typed, expected) {
 async function checkHugeTitle(tab) {
   await open(tab, `${haunting}&title=${"W+".repeat(5000)}`)
   assert.equal(await title(tab), "The First Wife")
-  await startTyping(tab, desktop, "W".repeat(100_000))
-  await press(tab, "Enter", 13)
+  await startTyping(tab, "W".repeat(100_000))
+  await pressKey(tab, "Enter")
+  await tab.run(holdStill)
   assert.match(await tab.run(textOf, "#title-flaw"), /100000 characters/)
 }
 
@@ -107,8 +85,8 @@ async function checkWidestTitle(tab, screen) {
   await useScreen(tab, screen)
   await open(tab, "/?story=goose&cuts=1-3-4-6&finished=yes")
   assert.equal(await title(tab), "A Minute's Silence")
-  await startTyping(tab, screen, "W".repeat(40))
-  await touch(tab, screen, ".titling .primary")
+  await startTyping(tab, "W".repeat(40))
+  await scrollAndPress(tab, ".titling .primary")
   await until(async () => await title(tab) === "W".repeat(40), `the title ${where}`)
   assert.equal(await tab.run(readableLetters), 40, where)
   for (const selector of ["html", ".finale"]) {
@@ -124,8 +102,8 @@ await withTab(async tab => {
   await checkReload(tab, "\ufeff🐩\u00a0Maud", "🐩 Maud")
   await checkReload(tab, "Maud \ud83d", "Maud \ufffd")
   await checkHugeTitle(tab)
-  await checkWidestTitle(tab, { width: 860, height: 600, scheme: "light" })
+  await checkWidestTitle(tab, { width: 860, height: 600 })
   for (const [width, height] of [[390, 844], [667, 375], [320, 568], [568, 320]]) {
-    await checkWidestTitle(tab, { width, height, scheme: "light", isTouch: true })
+    await checkWidestTitle(tab, { width, height, isTouch: true })
   }
 })

@@ -5,8 +5,10 @@
 import assert from "node:assert/strict"
 import { setTimeout as sleep } from "node:timers/promises"
 import { withTab } from "./chromium.mjs"
-import { longPreviews, open, touchTuft, until, untilAimedAt, useScreen } from "./groomer.mjs"
-import { all, bringIntoView, has, hiddenAmong, lineNumbers, textOf } from "./in_page.mjs"
+import {
+  aimAtTuft, fireClick, line, longPreviews, moveMouse, open, scrollAndPress, until, untilAimedAt, useScreen,
+} from "./groomer.mjs"
+import { all, boxOf, has, hiddenAmong, lineNumbers, middleOf, textOf } from "./in_page.mjs"
 
 const sizes = [[844, 390], [667, 375], [568, 320], [740, 300], [932, 430], [360, 740], [390, 844]]
 
@@ -36,37 +38,28 @@ async function checkPage(tab, screen, address, numbers) {
   await open(tab, address)
   await expectSeen(tab, `${dog}, .sheet > footer button, [role=tab]`, where)
   for (const number of numbers ?? await tab.run(lineNumbers)) {
-    await touchTuft(tab, screen, number, false)
-    await untilAimedAt(tab, number)
+    await aimAtTuft(tab, number)
     await expectSeen(tab, `${dog}, .quoted, .causes, .effects li, .tray button`, `${where}, after a tap on ${number}`)
   }
 
   // The lowest screens have no room for both a long preview and a line, until a tap on the wall.
-  if (screen.height < 375) await tab.run(() => document.querySelector(".scene").click())
+  if (screen.height < 375) await fireClick(tab, ".scene")
   await expectSeen(tab, "[data-line]", `${where}, even by scrolling`, true)
-}
-
-async function tap(tab, selector) {
-  const point = await tab.run(bringIntoView, selector, "start")
-
-  await tab.send("Input.dispatchTouchEvent", { type: "touchStart", touchPoints: [point] })
-  await tab.send("Input.dispatchTouchEvent", { type: "touchEnd", touchPoints: [] })
 }
 
 // Tuft 10 has the most causes, and its preview stays open throughout.
 async function checkOrder(tab, screen) {
   const where = `an order at ${screen.width} by ${screen.height}`
   await open(tab, "/?story=goose&order=1")
-  await touchTuft(tab, screen, 10, false)
-  await untilAimedAt(tab, 10)
+  await aimAtTuft(tab, 10)
   assert.equal(await tab.run(() => all(".causes li").length), 5)
   await expectSeen(tab, `${dog}, .quoted, .causes li, .effects li, .tray button`, where)
   await expectSeen(tab, ".order, .conditions li, .counted, .hint button", `${where}, even by scrolling`, true)
 
-  await tap(tab, ".hint button")
+  await scrollAndPress(tab, ".hint button")
   await until(async () => await tab.run(textOf, ".hint p") === "Clip 1.", `the hint for ${where}`)
   await expectSeen(tab, `${dog}, .hint p, .tray button`, `${where}, after Hint`)
-  await tap(tab, `[data-order="2"]`)
+  await scrollAndPress(tab, `[data-order="2"]`)
   await until(async () => await tab.run(textOf, ".taken b") === "Drop order 2", `a swap of ${where}`)
 }
 
@@ -75,14 +68,12 @@ async function checkMouse(tab, screen) {
   await useScreen(tab, screen)
   for (const [address, number] of longPreviews) {
     await open(tab, address)
-    const point = await tab.run(number => {
-      const line = document.querySelector(`[data-line="${number}"]`)
-      scrollBy(0, line.getBoundingClientRect().bottom - document.querySelector(".tray").getBoundingClientRect().top)
-      const box = line.getBoundingClientRect()
-      return { x: box.x + box.width / 2, y: box.bottom - 4 }
-    }, number)
+    const point = await tab.run(selector => {
+      scrollBy(0, boxOf(selector).bottom - boxOf(".tray").top)
+      return { x: middleOf(selector).x, y: boxOf(selector).bottom - 4 }
+    }, line(number))
 
-    await tab.send("Input.dispatchMouseEvent", { type: "mouseMoved", ...point })
+    await moveMouse(tab, point)
     await untilAimedAt(tab, number)
     await sleep(200)
     await untilAimedAt(tab, number)
@@ -90,9 +81,9 @@ async function checkMouse(tab, screen) {
 }
 
 await withTab(async tab => {
-  await checkMouse(tab, { width: 667, height: 375, scheme: "light" })
+  await checkMouse(tab, { width: 667, height: 375 })
   for (const [width, height] of sizes) {
-    const screen = { width, height, scheme: "light", isTouch: true }
+    const screen = { width, height, isTouch: true }
     await useScreen(tab, screen)
     await checkPage(tab, screen, "/?story=goose")
     for (const story of ["marrow", "ferry"]) await checkPage(tab, screen, `/?story=${story}`, [])

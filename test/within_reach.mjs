@@ -2,10 +2,9 @@
 // Whatever the window and the size of text, scrolling up and down brings the story or the tale into
 // view three lines at a time, and every button whole. A desktop's picture is 200 pixels tall or more.
 import assert from "node:assert/strict"
-import { setTimeout as sleep } from "node:timers/promises"
 import { withTab } from "./chromium.mjs"
-import { open, until, untilAimedAt, useScreen } from "./groomer.mjs"
-import { holdStill, textOf } from "./in_page.mjs"
+import { fireClick, line, open, until, untilAimedAt, untilReadyToCut, useScreen } from "./groomer.mjs"
+import { textOf } from "./in_page.mjs"
 import { expectAllSeen, glance, pictureHeight, scrollsSideways } from "./sight.mjs"
 
 // Each layout at its tightest, and some common sizes, as a width, a height and the sizes of text to try.
@@ -56,12 +55,6 @@ async function glancesOver(tab, selector) {
   return JSON.parse(await tab.run(`selector => (${scrollThrough})(${glance}, selector)`, selector))
 }
 
-async function click(tab, selector) {
-  const press = it => document.querySelector(it).dispatchEvent(new MouseEvent("click", { bubbles: true, detail: 1 }))
-  await tab.run(press, selector)
-  await tab.run(holdStill)
-}
-
 async function checkPage(tab, screen, where) {
   expectAllSeen(await glancesOver(tab, ".ramble, .finale"), where)
   assert(!await tab.run(scrollsSideways), `${where} scrolls sideways`)
@@ -78,23 +71,23 @@ async function checkButton(tab, selector, name, where) {
 
 async function checkScreen(tab, screen) {
   const size = `${screen.width} by ${screen.height} with text of ${screen.font}`
-  await useScreen(tab, { ...screen, scheme: "light" })
+  await useScreen(tab, screen)
   await open(tab, "/?story=marrow&order=2&cuts=1-2-3-5-6-11-15-19")
-  await click(tab, ".hint button")
+  await fireClick(tab, ".hint button")
   await checkPage(tab, screen, `an order at ${size}`)
 
   await open(tab, "/?story=goose&cuts=2-5-6-7-8-17")
-  await click(tab, `[data-line="9"]`)
+  await fireClick(tab, line(9))
   await untilAimedAt(tab, 9)
   if (screen.isTouch) await checkButton(tab, ".tray", "Snip", `a preview at ${size}`)
-  await sleep(100) // A preview has to have been up for a tenth of a second.
-  await click(tab, `[data-line="9"]`)
+  await untilReadyToCut()
+  await fireClick(tab, line(9))
   await until(() => tab.run(() => textOf(".tray").startsWith("Snip!")), "the cut")
   await checkPage(tab, screen, `a long report at ${size}`)
 
   await open(tab, finished)
   await checkPage(tab, screen, `a finished tale at ${size}`)
-  await click(tab, ".retitle")
+  await fireClick(tab, ".retitle")
   for (const name of ["Cancel", "Save"]) await checkButton(tab, ".titling", name, `Retitle at ${size}`)
 }
 
