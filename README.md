@@ -221,35 +221,18 @@ and the story scrolls on the right, above the preview.
 
 ## The tests
 
-- preview.tests and visit.tests compare the page with plain_story.tests, a slow account of a haircut
-  that shares no code with the rules. One tries every tuft of every unclipped story. The other makes
-  generated visits, and reads back the tufts, sentences, arrows, preview, report, Undo, order
-  and title.
-- order.tests and hint.tests compare the conditions and the hints with plain_order.tests, which tries
-  every cut in every order. order_pad.tests, asking.tests and medals.tests work them on the page, and
-  win all nine medals. test/quick_hint.mjs times the hardest hints. remarks.tests reads what she says
-  of each haircut that fills an order.
-- title.tests compares the reading of a title with a plain account. retitle.tests and titled_link.tests
-  work it on the page and in the address, and test/titles.mjs by real keys and taps.
-  test/title_as_drawn.mjs reads titles with each invisible character as Chromium draws them.
-- rules.tests checks the first three rules on the page after generated cuts, and source.tests reads
-  the source.
-- aim.tests mixes the mouse and the keyboard in generated orders, and test/wheel.mjs scrolls the story
-  under a resting mouse.
-- test/red_preview.mjs looks at the built site's pixels in Chromium, at desktop size, in dark mode and
-  as a phone. For four cuts, the outlines, numbers and lines that turn red have to be the ones that
-  then fall. Like the other scripts, it needs `--scripts`.
-- test/first_picture.mjs stops the clock, and checks that the marks are right as soon as the aim changes.
-- test/colors.mjs checks the dyes' and arrows' pixels, and test/arrows.mjs what the arrows touch.
-- test/whole_dog.mjs checks that a phone of seven shapes shows the whole dog, the preview and the
-  buttons, with an order and without, and that the conditions and Hint can be reached.
-- test/long_preview.mjs reads the longest previews in narrow windows, and test/mishaps.mjs tries a
-  refused copy and Back from a fragment.
-- test/low_window.mjs and test/marks_and_words.mjs check that a preview's marks and words are in view
-  together.
-- test/large_text.mjs finishes a tale in very large text by the wheel and clicks, and
-  test/within_reach.mjs scrolls through each layout for the story and every button.
-- Other tests work each control, and win each of the fifteen rosettes.
+`stet prove` proves the claims, and `stet test` runs the .tests files in site/src. Each of those is named
+for the module or the part of the page that it tests. `stet test --scripts` adds the scripts in test/,
+which look at the built site in Chromium. Each script begins by saying what it checks.
+
+| To find | Look in |
+|-|-|
+| The slow, plain accounts, which share no code with the rules | plain_story.tests, plain_order.tests |
+| Generated cuts and whole visits | rules.tests, visit.tests |
+| The search of the source for "because" and "so" | source.tests |
+| The helpers for .tests files | groomer, appointments, samples, tray_checks and arrow_paths.tests |
+| Layouts: a preview, the whole dog on a phone, and the story and buttons | test/layout_preview.mjs, layout_dog.mjs, layout_reach.mjs |
+| The helpers for scripts | test/groomer.mjs to work the page, in_page.mjs to read it |
 
 ## Where things are
 

@@ -23,6 +23,17 @@ export async function useScreen(tab, { width, height, scheme = "light", isTouch 
   await tab.send("Page.setFontSizes", { fontSizes: { standard: font } })
 }
 
+// Tries every screen before it fails, so that one run shows how far a fault goes.
+export async function onEachScreen(tab, screens, check) {
+  const faults = []
+  for (const screen of screens) {
+    await useScreen(tab, screen)
+    await check(tab, screen).catch(error => faults.push(`At ${JSON.stringify(screen)}, ${error.message}`))
+  }
+
+  assert(faults.length === 0, `${faults.length} of ${screens.length} screens fail:\n${faults.join("\n")}`)
+}
+
 export async function open(tab, address) {
   await moveMouse(tab, { x: 1, y: 1 })
   await tab.run(() => document.body.replaceChildren())
