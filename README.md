@@ -232,6 +232,7 @@ which look at the built site in Chromium. Each script begins by saying what it c
 | The search of the source for "because" and "so" | source.tests |
 | The helpers for .tests files | groomer, appointments, samples, tray_checks and arrow_paths.tests |
 | Layouts: a preview, the whole dog on a phone, and the story and buttons | test/layout_preview.mjs, layout_dog.mjs, layout_reach.mjs |
+| Layouts: the sizes at which they change | test/layout_thresholds.mjs |
 | The helpers for scripts | test/groomer.mjs to work the page, in_page.mjs to read it |
 
 ## Where things are

@@ -15,11 +15,13 @@ export const longPreviews = [
 export const line = number => `[data-line="${number}"]`
 
 // The tab is then worked by a finger if the screen `isTouch`, and otherwise by a mouse.
-export async function useScreen(tab, { width, height, scheme = "light", isTouch = false, font = 16 }) {
+export async function useScreen(tab, screen) {
+  const { width, height, font = 16, isTouch = false, scheme = "light", motion = "no-preference" } = screen
+  const features = [{ name: "prefers-color-scheme", value: scheme }, { name: "prefers-reduced-motion", value: motion }]
   tab.isTouch = isTouch
   await tab.send("Emulation.setDeviceMetricsOverride", { width, height, deviceScaleFactor: 1, mobile: isTouch })
   await tab.send("Emulation.setTouchEmulationEnabled", { enabled: isTouch })
-  await tab.send("Emulation.setEmulatedMedia", { features: [{ name: "prefers-color-scheme", value: scheme }] })
+  await tab.send("Emulation.setEmulatedMedia", { features })
   await tab.send("Page.setFontSizes", { fontSizes: { standard: font } })
 }
 
@@ -34,11 +36,15 @@ export async function onEachScreen(tab, screens, check) {
   assert(faults.length === 0, `${faults.length} of ${screens.length} screens fail:\n${faults.join("\n")}`)
 }
 
-export async function open(tab, address) {
+export async function load(tab, address) {
   await moveMouse(tab, { x: 1, y: 1 })
   await tab.run(() => document.body.replaceChildren())
   await tab.visit(address)
   await until(() => tab.run(has, ".sheet").catch(() => false), "the page")
+}
+
+export async function open(tab, address) {
+  await load(tab, address)
   await tab.run(holdStill)
 }
 

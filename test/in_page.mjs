@@ -11,6 +11,8 @@ export function address() { return location.pathname + location.search }
 
 export function lineNumbers() { return all("[data-line]").map(line => Number(line.dataset.line)) }
 
+export function markedNumbers() { return all(".doomed .tuft-number").map(it => Number(it.textContent)) }
+
 export function boxOf(selector) { return document.querySelector(selector).getBoundingClientRect() }
 
 export function middleOfBox(box) { return { x: box.x + box.width / 2, y: box.y + box.height / 2 } }

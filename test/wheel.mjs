@@ -6,13 +6,9 @@ import {
   ctrl, focus, line, meta, moveMouse, open, pressAt, pressKey, turnWheel, until, untilAimedAt, untilReadyToCut,
   useScreen,
 } from "./groomer.mjs"
-import { all, boxOf, lineNumbers, middleOf, middleOfNumber, textOf } from "./in_page.mjs"
+import { boxOf, lineNumbers, markedNumbers, middleOf, middleOfNumber, textOf } from "./in_page.mjs"
 
 // These run in the page.
-
-function marked() {
-  return all(".doomed .tuft-number").map(it => Number(it.textContent))
-}
 
 function numberAt({ x, y }) {
   const { line, tuft } = document.elementFromPoint(x, y).closest("[data-line], .tuft")?.dataset ?? {}
@@ -60,7 +56,7 @@ async function checkClickAfterWheel(tab) {
   await turnWheel(tab, point, 300)
   await untilAimedAt(tab, 8)
   await untilReadyToCut()
-  assert.deepEqual(await tab.run(marked), [8])
+  assert.deepEqual(await tab.run(markedNumbers), [8])
   await pressAt(tab, point)
   await until(async () => (await tab.run(lineNumbers)).length === 19, "the cut")
 }
