@@ -237,7 +237,8 @@ which look at the built site in Chromium. Each script begins by saying what it c
 
 ## Where things are
 
-The code and its tests are in site/src, the styles are in site/styles, and the scripts are in test/.
+The code is in site/src, and the styles are in site/styles, where layouts.css says which layouts there
+are and when each applies.
 
 | | |
 |-|-|

@@ -1,5 +1,4 @@
 @import "stet/look";
-@import "./styles/layout.css";
 @import "./styles/scene.css";
 @import "./styles/coat.css";
 @import "./styles/story.css";
@@ -7,7 +6,7 @@
 @import "./styles/tray.css";
 @import "./styles/finale.css";
 @import "./styles/shelf.css";
-@import "./styles/phone.css";
+@import "./styles/layouts.css";
 
 @palette { color: #1f6f68; gray: warm }
 

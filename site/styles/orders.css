@@ -55,22 +55,3 @@
 .awarded .medal-disc { fill: #f5c542 }
 .awarded .medal-tick { display: inline; stroke-width: 4; stroke-linecap: round }
 .reply .awarded { animation: pin-on 0.6s cubic-bezier(0.3, 1.8, 0.5, 1) }
-
-@media (width < 1180px) {
-  .order-pad { padding-inline: 10px; font-size: 0.76rem }
-  .orders, .order { gap: 3px }
-  .order { padding-inline: 2px }
-  .order .medal { width: 1.3em }
-}
-
-/* Large text can leave too little width for anything side by side. */
-@container (width < 16rem) {
-  .orders, .conditions { grid: none }
-}
-
-/* The story keeps a few lines in a low window. An order's conditions say what the shelf's words did. */
-@media (width >= 860px) and (height < 47.5em) {
-  .sheet:has(.conditions) .shelf { padding-block: 4px }
-  .sheet:has(.conditions) .shelf p { display: none }
-  .sheet:has(.conditions) .shelf svg { width: 18px; height: 24px }
-}

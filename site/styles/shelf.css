@@ -5,10 +5,6 @@
 .shelf li.won { color: inherit; font-weight: 700 }
 .shelf svg { width: 27px; height: 36px; overflow: visible }
 
-@container (width < 16rem) {
-  .shelf ul { flex-wrap: wrap; column-gap: 12px }
-}
-
 /* Until it's won, a rosette is only an outline. */
 .rosette { fill: var(--paper); stroke: var(--curl); stroke-width: 2.5; stroke-linejoin: round }
 .rosette .star { display: none }

@@ -1,3 +1,4 @@
+/* The wide layout: the stage on the left, and the sheet on the right. */
 body { background: var(--counter) }
 
 /* It fills the window, and outgrows it only if her words, the picture and the tray need more. */
@@ -52,6 +53,8 @@ body { background: var(--counter) }
 .sheet > header h2 { margin: 0; font: 700 1.35rem/1.2 var(--font-heading) }
 .finish { margin-inline-start: auto }
 
+/* Under 1180 pixels wide, the words and buttons are smaller. A phone on its side may be this wide
+   too, and `.salon` lets it keep these sizes in place of the stacked layout's. */
 @media (860px <= width < 1180px) {
   .salon .words { font-size: 0.95rem; line-height: 1.3 }
   .salon .effects li, .salon .point { font-size: 0.78rem }
@@ -62,21 +65,27 @@ body { background: var(--counter) }
   .sheet > footer svg { display: none }
 }
 
-/* A mouse can't scroll to a preview's words without closing it, so a low window holds the whole stage. */
-@media (width >= 860px) and (height < 600px) and (not (pointer: coarse)) {
-  .salon { gap: 6px; min-height: max(100dvh, 480px); padding-block: 6px 8px }
-  .stage { grid-template-rows: minmax(0, 1fr) 8.4rem }
-  .salon .scene > svg { flex-basis: 10rem }
-  .salon .tuft-number { font-size: 27px }
-  .salon .tray { gap: 3px; padding: 6px 12px }
-  .salon .effects { gap: 3px }
-  .salon .effects li { padding-block: 0 }
+/* Under 760 pixels tall (47.5em), an order's conditions take the place of the shelf's sentence, which
+   leaves the story a few lines. */
+@media (width >= 860px) and (height < 47.5em) {
+  .sheet:has(.conditions) .shelf { padding-block: 4px }
+  .sheet:has(.conditions) .shelf p { display: none }
+  .sheet:has(.conditions) .shelf svg { width: 18px; height: 24px }
 }
 
-/* An em here is the reader's size of text. A window that's small for it has no room for the story to
-   scroll by itself, and the whole sheet scrolls, under its buttons. */
+/* The story needs 860 by 600 pixels (53.75em by 37.5em) to scroll by itself. With less, the whole sheet
+   scrolls, under its buttons. */
 @media (width >= 860px) and ((width < 53.75em) or (height < 37.5em)) {
   .sheet { scroll-padding-bottom: 8rem }
   .sheet > :is(.ramble, .finale) { flex: 1 0 auto }
   .sheet > footer { position: sticky; bottom: 0; background: var(--paper) }
+}
+
+/* A mouse can't scroll to a preview's words without closing it. So under 600 pixels tall, the whole
+   stage shrinks to fit, down to 480. packing.css packs the tray. */
+@media (width >= 860px) and (height < 600px) and (not (pointer: coarse)) {
+  .salon { gap: 6px; min-height: max(100dvh, 480px); padding-block: 6px 8px }
+  .stage { grid-template-rows: minmax(0, 1fr) 8.4rem }
+  .scene > svg { flex-basis: 10rem }
+  .tuft-number { font-size: 27px }
 }
