@@ -1,19 +1,17 @@
 // The page's state: whose dog is on the table, and how far the haircut has got.
 import router
-import ./bookmark { link_to, read_cuts, read_order, waiting_dogs }
-import ./customer { Customer }
+import ./bookmark { link_to, read_address, waiting_dogs }
 import ./customers
-import ./grooming { Grooming, Hand }
+import ./grooming { Hand }
 import ./haircut { haircut_of }
 import ./order { Order }
 import ./prizes
 import ./tale { point_of, tell }
-import ./title { Title, read_title }
-import ./trim { Trim }
+import ./title { Title }
 import ./verdict { Verdict }
 
 pub live appointments = customers.all()
-var grooming = first_grooming(@appointments)
+var grooming = read_address(@appointments, key => router.query(key))
 pub live on_table = @grooming.on_table
 pub live customer = @appointments[@on_table]
 
@@ -33,29 +31,6 @@ pub live readers_title = @grooming.title
 pub live preview = @grooming.preview
 pub live last_cut = @grooming.last_cut
 pub live can_undo = @grooming.can_undo()
-
-fn first_grooming(visitors: [Customer]) -> Grooming {
-  var first = Grooming(
-    visitors.map(first_trim),
-    visitors.map(first_order),
-    visitors.find_where(is_in_address) else 0,
-  )
-  if router.query("finished") == "yes" { _ = first.finish() }
-  first.retitle(read_title(router.query("title") else "") catch _ { none })
-  first
-}
-
-fn is_in_address(visitor: Customer) -> Bool { router.query("story") == visitor.id }
-
-fn first_trim(visitor: Customer) -> Trim {
-  cuts = router.query(if is_in_address(visitor) { "cuts" } else { visitor.id })
-  read_cuts(visitor.story, cuts else "")
-}
-
-fn first_order(visitor: Customer) -> Order? {
-  number = router.query(if is_in_address(visitor) { "order" } else { "{visitor.id}-order" })
-  read_order(visitor, try number)
-}
 
 // This is what a friend is sent. The page's own address has the waiting dogs too.
 pub live link = link_to(@customer, @order, @trim, @is_finished, @readers_title)
