@@ -245,6 +245,7 @@ are and when each applies.
 | The rules, which have no vars or views | prose, slant, story, footing, trim, tale, forecast, causes, verdict, order, hint, title, grooming, haircut, bookmark |
 | The stories | customer, customers and customers/ |
 | The state | salon, prizes |
+| The mouse, the wheel and double clicks | scissors |
 | The picture | scene, owner, poodle, tufts, threads, with coat, fluff and arcs for the geometry |
 | The rest of the page | app, worksheet, order_pad, ramble, tray, shelf, finale, retitle |
 

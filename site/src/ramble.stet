@@ -1,6 +1,7 @@
 // The story as it stands, with a line for each tuft. A line can be clipped just as its tuft can.
 import ./grooming { Hand }
 import ./salon
+import ./scissors
 import ./tale { Sentence }
 
 pub view Ramble() {
@@ -23,12 +24,12 @@ view Line(sentence: Sentence) {
     class.doomed={salon.is_doomed(@at)}
     class.shifted={@has_new_cause}
     data-line={@at + 1}
-    on.pointermove={salon.point_at(@at, event)}
-    on.pointerenter={salon.slide_under_pointer(@at, event)}
-    on.pointerleave={salon.point_away(event)}
+    on.pointermove={scissors.point_at(@at, event)}
+    on.pointerenter={scissors.slide_under_pointer(@at, event)}
+    on.pointerleave={scissors.point_away(event)}
     on.mousedown={event.prevent_default()}
-    on.focus={salon.aim_at(@at, :keyboard)}
-    on.blur={salon.withdraw(:keyboard)}
+    on.focus={scissors.focus_on(@at)}
+    on.blur={scissors.focus_away()}
     on.click={press(@at, if event.click_count == 0 { :keyboard } else { :pointer })}
   >
     <span class="puff">"{@at + 1}"</span>
@@ -41,7 +42,7 @@ view Line(sentence: Sentence) {
 
 // When a key has clipped a line, the focus goes on to the nearest one that's left.
 fn press(at: Int, hand: Hand) {
-  salon.press(at, hand)
+  scissors.press(at, hand)
   if hand != :keyboard or salon.trim.has(at) { return }
   left = salon.trim.remaining()
   next = left.first_where(other => other > at) else left.last() else return

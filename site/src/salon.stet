@@ -46,67 +46,14 @@ task keep_address {
 
 pub fn is_doomed(at: Int) -> Bool { @preview?.falling.has(at) else false }
 
-pub fn aim_at(at: Int, hand: Hand) {
-  if hand == :keyboard { @is_wheeling = false }
-  @grooming.aim_at(at, hand, Clock.monotonic())
-}
+pub fn aim_at(at: Int, hand: Hand) { @grooming.aim_at(at, hand, Clock.monotonic()) }
 
 pub fn withdraw(hand: Hand) { @grooming.withdraw(hand) }
 
 pub fn look_away() { @grooming.look_away() }
 
-// Only a mouse aims by pointing. A finger or a pen leaves as each tap ends, and would lose its aim.
-pub fn point_at(at: Int, event: PointerEvent) {
-  if is_mouse(event) { aim_at(at, :pointer) }
-}
-
-pub fn point_away(event: PointerEvent) {
-  if is_mouse(event) { withdraw(:pointer) }
-}
-
-// What slides under a resting mouse is aimed at only if the wheel brought it there. So this is true
-// from a turn of the wheel until a key, the focus or a cut may have moved the story instead.
-var is_wheeling = false
-
-pub fn slide_under_pointer(at: Int, event: PointerEvent) {
-  if @is_wheeling { point_at(at, event) }
-}
-
-// A small turn brings nothing new under the mouse, so each turn aims at what's there already.
-task follow_wheel {
-  loop {
-    await Window.wait_for(["wheel"])
-    @is_wheeling = true
-    hovered =
-      Window.find("[data-line]:hover", "data-line") + Window.find(".tuft:hover", "data-tuft")
-    if hovered.first()?.0.to_int() is some(number) { aim_at(number - 1, :pointer) }
-  }
-}
-
-task give_way_to_keys {
-  loop {
-    await Window.wait_for(["keydown"])
-    @is_wheeling = false
-  }
-}
-
-fn is_mouse(event: PointerEvent) -> Bool { not event.touch and not event.pen }
-
-// Nothing is cut until its preview has been shown. A mouse or the focus has aimed already, and a
-// finger aims with its first tap.
-pub fn press(at: Int, hand: Hand) {
-  if reopen_scissors.running { return aim_at(at, hand) }
-  if not @grooming.press(at, hand, Clock.monotonic()) { return }
-  @is_wheeling = false
-  reopen_scissors()
-}
-
-// A cut slides another line under the pointer, and a double click mustn't clip that one too.
-action reopen_scissors() {
-  restart if running
-
-  await sleep(400ms)
-}
+// Returns whether it cut.
+pub fn press(at: Int, hand: Hand) -> Bool { @grooming.press(at, hand, Clock.monotonic()) }
 
 pub fn take_order(choice: Order?) { @grooming.take_order(choice) }
 

@@ -5,6 +5,7 @@ import ./customer { tail }
 import ./forecast { Forecast }
 import ./ramble { Words }
 import ./salon
+import ./scissors
 import ./tale { sentence_at }
 
 pub view Tray() {
@@ -56,7 +57,7 @@ view Preview(preview: Forecast) {
         <li class="turn dye-{point.dye.name}">"Turns it into {point.label}"</li>
       }
     </ul>
-    <button class="primary small for-touch" on.click={salon.press(preview.at, :pointer)}>
+    <button class="primary small for-touch" on.click={scissors.press(preview.at, :pointer)}>
       <Icon name={icons.scissors}/>"Snip"
     </button>
   </div>

@@ -2,6 +2,7 @@
 import ./coat { Spot, spots }
 import ./fluff
 import ./salon
+import ./scissors
 import ./slant { Dye, Slant }
 import ./tale { last_slants }
 import ./threads { Threads }
@@ -36,12 +37,12 @@ view Tuft(at: Int, spot: Spot, dye: Dye) {
     class.doomed={salon.is_doomed(at)}
     data-tuft={at + 1}
     style.translate="{@place.x}px {@place.y}px"
-    on.pointermove={salon.point_at(at, event)}
-    on.pointerenter={salon.slide_under_pointer(at, event)}
-    on.pointerleave={salon.point_away(event)}
+    on.pointermove={scissors.point_at(at, event)}
+    on.pointerenter={scissors.slide_under_pointer(at, event)}
+    on.pointerleave={scissors.point_away(event)}
     on.click={
       event.stop_propagation()
-      salon.press(at, :pointer)
+      scissors.press(at, :pointer)
     }
   >
     <g class="fluff">
