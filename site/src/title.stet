@@ -8,7 +8,7 @@ pub const longest_title = 40
 pub type Title = Text where it == tidy(it) and not looks_blank(it) and flaw_in(it) is none
 
 // A linking word goes by its place in the title, from 1, since the page may not quote it.
-pub type Flaw = too_long(size: Int) | control_character | linking_word(place: Int)
+pub type Flaw = too_long(size: Int) | hidden_character | linking_word(place: Int)
 
 // A blank title is none, and one that can't be used fails with its Flaw.
 pub fn read_title(typed: Str) -> Title? {
@@ -29,7 +29,7 @@ pub fn read_title(typed: Str) -> Title? {
 pub fn Flaw.reason(self) -> Text {
   match self {
     :too_long(size) => "That's {size} characters, and a title may have {longest_title}."
-    :control_character => "That has a hidden control character in it. Try typing it afresh."
+    :hidden_character => "That has a hidden control character in it. Try typing it afresh."
     :linking_word(place) =>
       "Word {place} is kept for the tale's real causes. Try a title without it."
   }
@@ -39,7 +39,7 @@ fn tidy(typed: Str) -> Text { unicode.words(typed).join(" ") }
 
 fn looks_blank(text: Str) -> Bool {
   for char in text.chars {
-    if not char.is_space() and not unicode.is_default_ignorable(char) { return false }
+    if not kind_of(char).is_blank { return false }
   }
 
   true
@@ -50,47 +50,63 @@ fn flaw_in(text: Str) -> Flaw? {
 
   if text.char_count() > longest_title { return :too_long(text.char_count()) }
   for char in text.chars {
-    if is_control(char) or sets_direction(char) or is_hangul_filler(char) {
-      return :control_character
-    }
+    if kind_of(char).is_refused { return :hidden_character }
   }
 
   at = try unicode.words(text).find_where(may_read_as_link)
   :linking_word(at + 1)
 }
 
-fn is_control(char: Char) -> Bool { char is '\u{0}'..='\u{1f}' | '\u{7f}'..='\u{9f}' }
+// How a title treats each kind of character. It's blank if all its characters are, and otherwise
+// it's refused if any of them is.
+table Kind   | is_blank: Bool | is_refused: Bool {
+  ordinary   | false          | false
+  // A Latin letter besides A to Z, or an accent.
+  accented   | false          | false
+  space      | true           | false
+  control    | false          | true
 
-// These could have a linking word that's typed backward drawn forward.
-fn sets_direction(char: Char) -> Bool {
-  char is '\u{61c}' | '\u{200e}' | '\u{200f}' | '\u{202a}'..='\u{202e}' | '\u{2066}'..='\u{2069}'
+  // The rest are invisible. One that sets a direction could draw a backward linking word forward.
+  direction  | true           | true
+  // A Hangul filler takes room like a space, and could set a linking word apart.
+  filler     | true           | true
+  // Some fonts draw these as a box, which splits a word, and others as nothing.
+  maybe_box  | true           | false
+  // Any other, such as the joiner in an emoji, takes no room.
+  zero_width | true           | false
 }
 
-// These take room like a space, which could set a linking word apart.
-fn is_hangul_filler(char: Char) -> Bool {
-  char is '\u{115f}' | '\u{1160}' | '\u{3164}' | '\u{ffa0}'
+fn kind_of(char: Char) -> Kind {
+  match char {
+    _ if char.is_space() => :space
+    '\u{0}'..='\u{1f}' | '\u{7f}'..='\u{9f}' => :control
+    '\u{61c}' | '\u{200e}' | '\u{200f}' => :direction                // Marks of direction
+    '\u{202a}'..='\u{202e}' | '\u{2066}'..='\u{2069}' => :direction  // Embeddings and isolates
+    '\u{115f}' | '\u{1160}' | '\u{3164}' | '\u{ffa0}' => :filler
+    '\u{180f}' => :maybe_box                 // Mongolian's fourth variation selector
+    '\u{1bca0}'..='\u{1bca3}' => :maybe_box  // The format controls of shorthand
+    _ if unicode.is_default_ignorable(char) => :zero_width
+    'À'..='Ö' | 'Ø'..='ö' | 'ø'..='\u{36f}' | '\u{1e00}'..='\u{1eff}' => :accented  // Not × or ÷
+    else => :ordinary
+  }
 }
 
-// Five invisible characters may be drawn as boxes, which end a word, so it's read both ways.
+// The word is searched as each kind of font draws it: split at its boxes, and whole.
 fn may_read_as_link(word: Str) -> Bool {
-  parts = unicode.split_where(word, char => char is '\u{180f}' | '\u{1bca0}'..='\u{1bca3}')
-  has_linking_word(in_plain_letters(word))
-    or parts.any(it => has_linking_word(in_plain_letters(it)))
+  has_linking_word(in_plain_letters(word, " ")) or has_linking_word(in_plain_letters(word, ""))
 }
 
-// The search for linking words knows only A to Z. So an x stands in for any other Latin letter or
-// accent, as in "Soñar", and what can't be seen is left out.
-fn in_plain_letters(word: Str) -> Text {
+// The search for linking words knows only A to Z, so an x stands in for the ñ of "Soñar".
+fn in_plain_letters(word: Str, box: Str) -> Text {
   var plain = ""
   for char in word.chars {
-    if unicode.is_default_ignorable(char) { continue }
-    plain.push_char(if is_accented(char) { 'x' } else { char })
+    match kind_of(char) {
+      :accented => plain.push('x')
+      :maybe_box => plain.add(box)
+      :zero_width => {}
+      else => plain.push_char(char)
+    }
   }
 
   plain
-}
-
-// These are Unicode's blocks of further Latin letters and of accents, less the signs × and ÷.
-fn is_accented(char: Char) -> Bool {
-  char is 'À'..='Ö' | 'Ø'..='ö' | 'ø'..='\u{36f}' | '\u{1e00}'..='\u{1eff}'
 }

@@ -34,12 +34,12 @@ test "any alphabet is kept as it was typed, with its joiners" {
 }
 
 test "a mark of direction is refused, even in a title that's written right to left" {
-  expect read_title("האווז\u{200f}!") fails Flaw.control_character
+  expect read_title("האווז\u{200f}!") fails Flaw.hidden_character
 }
 
 test "a control character is refused" {
   control = each("\u{0}", "\u{8}", "\u{1b}", "\u{7f}", "\u{9f}", "\u{202e}")
-  expect read_title("Maud {control}os") fails Flaw.control_character
+  expect read_title("Maud {control}os") fails Flaw.hidden_character
 }
 
 fn chars_with(property: Str) -> List<Char> {
@@ -59,7 +59,7 @@ test "of all that's invisible, just what sets a direction and the Hangul fillers
     expect read_title("{char}") is none and read_title(" {char} {char}") is none
     for typed in ["{char}Maud", "Ma{char}ud", "Maud {char}"] {
       if directing.has(char) or unicode.is_letter(char) {
-        expect read_title(typed) fails Flaw.control_character
+        expect read_title(typed) fails Flaw.hidden_character
       } else {
         expect read_title(typed) is not none
       }
