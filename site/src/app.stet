@@ -15,7 +15,9 @@ claim before prizes.award_medal(_, filled) { Grooming.finish returned some(fille
 
 type Shortcut = undo | look_away
 
-// As a const, this keeps the claim above from being proved.
+// This never changes, but has to be a live value. If it were a const, proving the claim above would
+// mean proving that each `keys` is a valid shortcut, which the prover can't do. As it is, they're
+// checked as the page runs.
 live commands: List<Command<Shortcut>> = [
   Command { id: :undo, label: "Undo", keys: "mod+z" },
   Command { id: :look_away, label: "Close the scissors", keys: "escape" },

@@ -202,7 +202,7 @@ pub fn Grooming.undo(edit self) {
   claim (old self).can_undo() == (@trim().cuts != cuts)
   claim if (old self).can_undo() { @hint is none } else { @hint == old @hint }
 
-  @keep_clipping()
+  @come_to_rest()
   if not @can_undo() { return }
   @hint = none
   if @trim().cuts.is_empty() and @wiped[@on_table].pop() is some(haircut) {
@@ -224,7 +224,7 @@ pub fn Grooming.start_over(edit self) {
 
   claim if old @trim().cuts.is_empty() { @hint == old @hint } else { @hint is none }
 
-  @keep_clipping()
+  @come_to_rest()
   if @trim().cuts.is_empty() { return }
   @hint = none
   @wiped[@on_table].push(@trim())
@@ -238,7 +238,7 @@ pub fn Grooming.call_in(edit self, appointment: Int) {
   claim if appointment == old @on_table { identical(self, old self) } else { is_at_rest(self) }
 
   if appointment == @on_table { return }
-  @keep_clipping()
+  @come_to_rest()
   @hint = none
   @on_table = appointment
 }
@@ -263,7 +263,9 @@ pub fn Grooming.retitle(edit self, take title: Title?) {
   if @is_finished { @title = title }
 }
 
-pub fn Grooming.keep_clipping(edit self) {
+// Ends any showing, preview or report. That's all that Keep clipping does, and Undo, Start over and
+// a change of customer begin with it.
+pub fn Grooming.come_to_rest(edit self) {
   claim is_at_rest(self) and @trims == old @trims and @on_table == old @on_table
   claim @wiped == old @wiped and @orders == old @orders and @hint == old @hint
 

@@ -8,12 +8,12 @@ import ./slant { Slant }
 data Prizes { won: List<Text> = [] }
 Prizes is Json
 
-live prizes = storage.slot("shaggy-dog-rosettes", Prizes {})
+live rosettes = storage.slot("shaggy-dog-rosettes", Prizes {})
 
-pub fn has_won(slant: Slant) -> Bool { @prizes.value.won.has(slant.name) }
+pub fn has_rosette(slant: Slant) -> Bool { @rosettes.value.won.has(slant.name) }
 
-pub fn award(slant: Slant) {
-  @prizes.change(it => if not it.won.has(slant.name) { it.won.push(slant.name) })
+pub fn award_rosette(slant: Slant) {
+  @rosettes.change(it => if not it.won.has(slant.name) { it.won.push(slant.name) })
 }
 
 // These have a slot of their own, or a tab that's been open since before medals would drop them as

@@ -67,13 +67,13 @@ pub fn call_in(appointment: Int) { @grooming.call_in(appointment) }
 
 pub fn finish() {
   if @grooming.finish() is some(filled) { prizes.award_medal(@customer.id, filled) }
-  if @verdict is some(earned) and earned.wins_rosette { prizes.award(earned.point) }
+  if @verdict is some(earned) and earned.wins_rosette { prizes.award_rosette(earned.point) }
 }
 
 pub fn retitle(title: Title?) {
-  claim prizes.award never called and prizes.award_medal never called
+  claim prizes.award_rosette never called and prizes.award_medal never called
 
   @grooming.retitle(title)
 }
 
-pub fn keep_clipping() { @grooming.keep_clipping() }
+pub fn keep_clipping() { @grooming.come_to_rest() }

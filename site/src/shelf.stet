@@ -9,7 +9,7 @@ pub view Shelf() {
 
   <div class="shelf">
     <p>
-      if @slants.all(it => prizes.has_won(it)) {
+      if @slants.all(it => prizes.has_rosette(it)) {
         "Best in show! You've heard everything that she could have meant."
       } else {
         "Get down to {short_tale} tufts and keep the tip of the tail. Each ending wins a rosette."
@@ -17,11 +17,11 @@ pub view Shelf() {
     </p>
     <ul aria-label="Rosettes">
       for slant in @slants key slant.name {
-        <li class="dye-{slant.dye.name}" class.won={prizes.has_won(slant)}>
+        <li class="dye-{slant.dye.name}" class.won={prizes.has_rosette(slant)}>
           <svg
             viewBox="-30 -30 60 80"
             role="img"
-            aria-label={if prizes.has_won(slant) { "Won" } else { "Not won yet" }}
+            aria-label={if prizes.has_rosette(slant) { "Won" } else { "Not won yet" }}
           >
             <Rosette/>
           </svg>
