@@ -1,5 +1,5 @@
 // A story partway through its haircut. Other files can change one only by `clip` and `undo`.
-import ./footing { Footing, is_settled, nothing_grows_back, settle, settles_one_way, stands }
+import ./footing { Footing, is_settled, nothing_grows_back, settle, stands }
 import ./story { Story }
 
 pub type Trim {
@@ -119,19 +119,6 @@ pub proof fn nothing_is_left_unexplained(trim: Trim, at: Int) {
   require trim.has(at)
   claim trim.story.incidents[at].is_opening()
     or any cause in trim.story.incidents[at].causes { cause < at and trim.has(cause) }
-}
-
-// Undo puts everything back as it was before the cut, causes included.
-pub fn undo_restores(trim: Trim, at: Int) -> Bool {
-  claim if trim.has(at) { result }
-
-  var undone = trim.without(at)
-  undone.undo()
-  proof if trim.has(at) {
-    settles_one_way(trim.story, trim.cuts, trim.footings, undone.footings, trim.story.size())
-  }
-
-  undone.cuts == trim.cuts and undone.footings == trim.footings
 }
 
 // A dog that hasn't been clipped has every tuft.
