@@ -17,7 +17,7 @@ const titles = invisible.flatMap(it => [`${it}os`, `${it}o${it}s`, ["", ..."esua
 // between two of them ends a word.
 function readAsDrawn(titles) {
   const heading = document.querySelector("#tale-title")
-  const boxOfLetters = (start, end) => {
+  const boxOfText = (start, end) => {
     const range = new Range()
     range.setStart(heading.firstChild, start)
     range.setEnd(heading.firstChild, end)
@@ -26,7 +26,7 @@ function readAsDrawn(titles) {
 
   return titles.map(title => {
     heading.textContent = title
-    const letters = [...title.matchAll(/[A-Za-z]/g)].map(it => ({ letter: it[0], box: boxOfLetters(it.index, it.index + 1) }))
+    const letters = [...title.matchAll(/[A-Za-z]/g)].map(it => ({ letter: it[0], box: boxOfText(it.index, it.index + 1) }))
     letters.sort((a, b) => a.box.left - b.box.left)
     return letters.map(({ letter, box }, at) => box.left - letters[at - 1]?.box.right > 2 ? ` ${letter}` : letter).join("")
   })

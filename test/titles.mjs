@@ -3,7 +3,7 @@
 import assert from "node:assert/strict"
 import { withTab } from "./chromium.mjs"
 import { ctrl, meta, open, pressAt, pressKey, scrollAndPress, until, useScreen } from "./groomer.mjs"
-import { address, has, holdStill, textOf } from "./in_page.mjs"
+import { address, has, holdStill, isWhole, textOf } from "./in_page.mjs"
 
 const haunting = "/?story=goose&cuts=1-3-4-7-9-10-12&finished=yes"
 const desktop = { width: 1280, height: 800 }
@@ -16,8 +16,7 @@ function readableLetters() {
     const letter = new Range()
     letter.setStart(text, at)
     letter.setEnd(text, at + 1)
-    const { left, right, y, height } = letter.getBoundingClientRect()
-    return [left + 1, right - 1].every(x => document.elementFromPoint(x, y + height / 2) === heading)
+    return isWhole(heading, letter.getBoundingClientRect())
   }).length
 }
 
