@@ -107,16 +107,17 @@ address can be taken back.
   showing the owner and a change of customer leave the histories alone. A page that has just opened has
   no Start over to take back.
 
-**7. An order changes no haircut, history or preview, and never forbids a cut.** Each dog has its own,
-or none. It can be taken, swapped or dropped at any time while clipping, and cuts already made count.
-Undo and Start over keep it. She asks for it when it's taken, and whenever there's no fresh cut for her
-to protest at. All the tufts that count toward its haircut are listed, and those that have gone are
-struck out.
+**7. An order changes no haircut or history, and never forbids a cut.** No preview mentions it. Each dog
+has its own, or none. It can be taken, swapped or dropped at any time while clipping, and cuts already
+made count. Undo and Start over keep it. She asks for it when it's taken, and whenever there's no fresh
+cut for her to protest at. All the tufts that count toward its haircut are listed, and those that have
+gone are struck out.
 
 - *Proved:* taking, swapping or dropping an order changes no dog's haircut or history, and no other
   dog's order. Whether a press cuts doesn't depend on the order. Cuts, Undo, Start over, showing the
   owner and a change of customer leave all the orders alone.
-- *Only tested:* that taking an order changes no preview.
+- *Only tested:* that taking an order changes no preview, when she asks for it, and which tufts are
+  struck out.
 
 **8. Hint says to undo exactly when no further cuts could fill the order, and following the hints
 always fills it.** It says to show the owner, or names the lowest tuft after whose cut the order is
@@ -140,7 +141,8 @@ endings.
 - *Proved:* the owner is never shown a longer tale, and she judges a tale worth a rosette just when it
   meets this rule. For each of her endings, she gives the title and starts with the opinion that were
   written for it. Each standing tuft has the same slant as its line. Retitling awards no rosette.
-- *Only tested:* that the rosette is then awarded, and at no other time, and the rest of her opinion.
+- *Only tested:* that the rosette is then awarded, and not by Undo or at any other time, and the rest of
+  her opinion.
 
 A **medal** is won if the haircut fills its order: the tale has its ending, the blame's first tuft
 stands and leans on the second, the haircut has its name, the cuts number no more than its snips, eight
@@ -230,7 +232,7 @@ which look at the built site in Chromium. Each script begins by saying what it c
 | The slow, plain accounts, which share no code with the rules | plain_story.tests, plain_order.tests |
 | Generated cuts and whole visits | rules.tests, visit.tests |
 | The search of the source for "because" and "so" | source.tests |
-| The helpers for .tests files | groomer, appointments, samples, tray_checks and arrow_paths.tests |
+| The helpers for .tests files | groomer.tests, appointments.tests, samples.tests, tray_checks.tests, arrow_paths.tests |
 | Layouts: a preview, the whole dog on a phone, and the story and buttons | test/layout_preview.mjs, layout_dog.mjs, layout_reach.mjs |
 | Layouts: the sizes at which they change | test/layout_thresholds.mjs |
 | The helpers for scripts | test/groomer.mjs to work the page, in_page.mjs to read it |
